@@ -1,0 +1,25 @@
+// The tables, and how accounts are kept in them.
+
+import server/db
+import server/idempotency_sql
+import server/members
+import server/members_sql
+import server/session_sql
+
+// A sign-in outlasts a shift and its handover, but not a terminal that's been left for a day.
+pub const accounts: members_sql.Accounts = members_sql.Accounts {
+  options: members.Options { lifetime: 24h, idle_timeout: 24h },
+}
+
+pub type Migrations {}
+
+// At startup the server runs any of these that it hasn't run before. To change a table, add a step
+// at the end, and never edit one that has run.
+pub Migrations is db.Schema {
+  steps = [
+    db.app_id("7a91684ab1517f02"),
+    idempotency_sql.create_table,
+    members_sql.create_table,
+    session_sql.create_table,
+  ]
+}

@@ -1,0 +1,22 @@
+// What the scenes share. A scene runs the real server beside an empty database, on a simulated
+// network and clock.
+
+import json
+import server/db { Schema }
+import server/scenarios { Reply, TestClient, anonymous, as_user }
+import server/test_db
+import ./database
+import ./main
+
+pub fn with_server(scene: fn()) {
+  settings = ["ADMIN_NAME=admin", "ADMIN_PASSWORD=admin's password"]
+  test_db.run(main.main, database.Migrations.steps, settings: settings, scene)
+}
+
+pub fn try_login(name: Str, password: Str) -> Reply {
+  anonymous().post("/login", json.object().put("name", name).put("password", password).finish())
+}
+
+pub fn log_in(name: Str) -> TestClient {
+  as_user(name).with_login(try_login(name, "{name}'s password"))
+}
