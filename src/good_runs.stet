@@ -1,0 +1,82 @@
+// Works out a good-run list from the flags.
+
+import json { Json }
+import ./intervals { Interval, are_sorted_and_apart, covers }
+import ./luminosity { Delivered, Luminosity }
+import ./marks { Marks }
+
+// The flags of one run, by subsystem. A subsystem that has marked nothing needn't be there.
+pub type Flags = Map<Text, Marks>
+
+pub data GoodRun is Json { run: Int, intervals: List<Interval>, luminosity: Luminosity }
+
+spec fn has_marked_good(flags: Flags, subsystem: Text, block: Int) -> Bool {
+  flags.get(subsystem) is some(marks)
+    and 1 <= block <= marks.by_block.size
+    and marks.by_block[block - 1] == :good
+}
+
+spec fn is_good(flags: Flags, required: [Text], block: Int) -> Bool {
+  every subsystem in required { has_marked_good(flags, subsystem, block) }
+}
+
+// Returns one run's part of a list.
+pub fn good_run(run: Int, delivered: Delivered, flags: Flags, required: [Text]) -> GoodRun {
+  claim result.run == run
+  claim every block: Int {
+    covers(result.intervals, block)
+      == (1 <= block <= delivered.size and is_good(flags, required, block))
+  }
+
+  claim are_sorted_and_apart(result.intervals)
+  claim result.luminosity.units
+    == range_list(0, delivered.size)
+      .sum(at => if covers(result.intervals, at + 1) { delivered[at].units } else { 0 })
+
+  // Nobody is given a block that one of their subsystems marked bad.
+  claim every subsystem in required {
+    if flags.get(subsystem) is some(marks) {
+      every at, mark in marks.by_block { mark != :bad or not covers(result.intervals, at + 1) }
+    }
+  }
+
+  is_included = good_for_all(delivered.size, flags, required)
+  GoodRun {
+    run,
+    intervals: intervals.merge(is_included),
+    luminosity: sum_included(delivered, is_included),
+  }
+}
+
+fn good_for_all(block_count: Size, flags: Flags, required: [Text]) -> List<Bool> {
+  claim result.size == block_count
+  claim every at in 0..block_count { result[at] == is_good(flags, required, at + 1) }
+
+  var is_included = List.filled(block_count, true)
+  for done, subsystem in required {
+    invariant is_included.size == block_count
+    invariant every at in 0..block_count {
+      is_included[at] == is_good(flags, required[..done], at + 1)
+    }
+
+    marks = flags.get(subsystem) else return List.filled(block_count, false)
+    for at in 0..block_count {
+      if marks.at(at + 1) != :good { is_included[at] = false }
+    }
+  }
+
+  is_included
+}
+
+fn sum_included(delivered: Delivered, is_included: [Bool]) -> Luminosity {
+  require is_included.size == delivered.size
+  claim result.units == range_list(0, delivered.size)
+    .sum(at => if is_included[at] { delivered[at].units } else { 0 })
+
+  var total: Luminosity = 0
+  for at, amount in delivered {
+    if is_included[at] { total += amount }
+  }
+
+  total
+}
