@@ -10,3 +10,7 @@ pub table Role | rank: Int {
 }
 
 pub Role is Json
+
+pub fn role_with_rank(rank: Int) -> Role {
+  Role.all.first_where(role => role.rank == rank) else panic("only a Role's rank is ever stored")
+}

@@ -1,20 +1,109 @@
-// Accounts, and signing in at a terminal.
+// Accounts, and signing in at a terminal. Each person chooses their own password, and nobody else
+// can set it afterward, since whoever could would be able to sign flags off in their name.
 
-import server/http { Anyone, NoLimit, Request, Response }
+import json { Json }
+import server/account { Password }
+import server/auth
+import server/db { Page, Tx }
+import server/http { Anyone, NoLimit, Request, Response, SignedIn, Staff }
 import server/members
+import server/members_sql
+import server/owned
+import server/password_reset
 import server/verbs { Verbs }
 import ./access { Role }
 import ./database { accounts }
 
 pub fn add_routes(edit router: http.Router<Text>) {
-  // This hashes a password, so it gets a longer time limit. server/members limits its rate.
-  router.with(members.slow, group => { group.write("POST /login", log_in) })
+  // These hash a password, so they get a longer time limit. The library limits their rate.
+  router.with(members.slow, group => {
+    group.write("POST /join", join)
+    group.write("POST /login", log_in)
+    group.write("POST /password", change_password)
+  })
+
+  router.write("POST /logout", log_out)
+
+  // A code is never stored, so a retry can't be sent the same one. It gets a new one.
+  router.change("POST /invitations", invite, key: :ignored)
+  router.read("GET /accounts", list)
+  router.change("PUT /accounts/:id/role", set_role)
+  router.change("POST /accounts/:id/disable", disable)
+  router.change("POST /accounts/:id/enable", enable)
 }
 
 pub fn add_admin() {
   members.add_admin_from_env("ADMIN_NAME", "ADMIN_PASSWORD", accounts, Role.admin.rank)
 }
 
+// ## A person's own account
+
+data Joining is Json { code: Text, password: Password }
+
+fn join(_: Anyone<NoLimit>, request: Request, joining: Joining) -> Response {
+  password_reset.finish(request, joining.code, joining.password, accounts, respond_with_account)
+}
+
 fn log_in(_: Anyone<NoLimit>, request: Request) -> Response {
-  members.log_in_by_name(request, accounts)
+  members.log_in(request, members.login_in(request, "name"), accounts, respond_with_account)
+}
+
+data PasswordChange is Json { old_password: Password, password: Password }
+
+fn change_password(caller: SignedIn<Text>, request: Request, change: PasswordChange) -> Response {
+  members.new_password(
+    request, caller, change.old_password, change.password, accounts, respond_with_account,
+  )
+}
+
+fn log_out(caller: SignedIn<Text>, request: Request) -> Response {
+  members.log_out(request, caller, accounts)
+}
+
+data Account is Json { id: Text, name: Text, role: Role, has_joined: Bool, is_disabled: Bool }
+
+fn account_of(member: members.Member) -> Account {
+  Account {
+    id: member.id,
+    name: member.name,
+    role: access.role_with_rank(member.role),
+    has_joined: not member.invited,
+    is_disabled: member.disabled,
+  }
+}
+
+fn respond_with_account(edit _tx: Tx, member: members.Member) -> Response {
+  http.json(200, json.encode(account_of(member)))
+}
+
+// ## What coordinators do to accounts of a lower rank
+
+data Invitation is Json { name: Text }
+
+fn invite(staff: Staff<Text>, edit tx: Tx, invitation: Invitation) -> Response {
+  code = auth.new_token()
+  member =
+    password_reset.invite_by_hand(edit tx, invitation.name, code, members.as_staff(staff), accounts)
+  http.json(201, json.encode(account_of(member))).with_token("code", code)
+}
+
+fn list(_: Staff<Text>, paging: owned.Wanted<100>) -> Page<Account> {
+  wanted = paging.page()
+  found = members_sql.list(wanted.after else "", wanted.limit)
+  Page { items: found.items.map(account_of), next: found.next }
+}
+
+data NewRole is Json { role: Role }
+
+fn set_role(staff: Staff<Text>, edit tx: Tx, id: Str, new: NewRole) {
+  members.set_role(edit tx, id, new.role.rank, members.as_staff(staff), accounts)
+}
+
+// An account is never removed, because its sign-offs name it.
+fn disable(staff: Staff<Text>, edit tx: Tx, id: Str) {
+  members.disable(edit tx, id, members.as_staff(staff), accounts)
+}
+
+fn enable(staff: Staff<Text>, edit tx: Tx, id: Str) {
+  members.enable(edit tx, id, members.as_staff(staff), accounts)
 }

@@ -2,6 +2,7 @@
 
 import server/db
 import server/idempotency_sql
+import server/jobs_sql
 import server/members
 import server/members_sql
 import server/session_sql
@@ -21,5 +22,7 @@ pub Migrations is db.Schema {
     idempotency_sql.create_table,
     members_sql.create_table,
     session_sql.create_table,
+    jobs_sql.create_calls_table,
+    members_sql.create_reset_table,
   ]
 }

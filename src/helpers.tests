@@ -17,6 +17,22 @@ pub fn try_login(name: Str, password: Str) -> Reply {
   anonymous().post("/login", json.object().put("name", name).put("password", password).finish())
 }
 
-pub fn log_in(name: Str) -> TestClient {
+pub fn signed_in(name: Str) -> TestClient {
   as_user(name).with_login(try_login(name, "{name}'s password"))
+}
+
+pub data Person { id: Text, client: TestClient }
+
+pub fn try_invite(admin: TestClient, name: Str) -> Reply {
+  admin.post("/invitations", json.object().put("name", name).finish())
+}
+
+pub fn try_join(code: Str, password: Str) -> Reply {
+  anonymous().post("/join", json.object().put("code", code).put("password", password).finish())
+}
+
+// Returns a new member, who is signed in.
+pub fn add_member(admin: TestClient, name: Str) -> Person {
+  id = try_join(try_invite(admin, name).text_at("code"), "{name}'s password").text_at("id")
+  Person { id, client: signed_in(name) }
 }
