@@ -1,6 +1,12 @@
 // Who is calling, and which rows they may reach.
 
 import json { Json }
+import sql
+import server/http { Staff }
+import server/members_sql
+import server/tables
+
+// ## Callers
 
 // The library knows a role by its rank, and lets staff manage only those of a lower one.
 pub table Role | rank: Int {
@@ -13,4 +19,25 @@ pub Role is Json
 
 pub fn role_with_rank(rank: Int) -> Role {
   Role.all.first_where(role => role.rank == rank) else panic("only a Role's rank is ever stored")
+}
+
+// ## Tables
+// Everyone who is signed in may read these, and only coordinators change them.
+
+pub type Subsystems {}
+Subsystems is tables.Shared { name = "subsystem" }
+
+pub type CrewMembers {}
+CrewMembers is tables.Shared { name = "crew_member" }
+
+pub fn subsystems() -> sql.Rows<Subsystems> { Subsystems.rows().read_only() }
+pub fn crew_members() -> sql.Rows<CrewMembers> { CrewMembers.rows().read_only() }
+pub fn member_names() -> sql.Rows<members_sql.MemberName> { members_sql.member_names() }
+
+pub fn subsystems_for_staff(_: Staff<Text>) -> sql.Writable<Subsystems, sql.Everyone> {
+  Subsystems.rows()
+}
+
+pub fn crew_members_for_staff(_: Staff<Text>) -> sql.Writable<CrewMembers, sql.Everyone> {
+  CrewMembers.rows()
 }

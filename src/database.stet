@@ -24,5 +24,16 @@ pub Migrations is db.Schema {
     session_sql.create_table,
     jobs_sql.create_calls_table,
     members_sql.create_reset_table,
+    db.step(
+      "create_subsystem",
+      """
+        create table subsystem (name text primary key);
+        create table crew_member (
+          subsystem text not null references subsystem,
+          member_id text not null references st_member,
+          primary key (subsystem, member_id));
+        create index crew_by_member on crew_member (member_id)
+        """,
+    ),
   ]
 }

@@ -36,3 +36,7 @@ pub fn add_member(admin: TestClient, name: Str) -> Person {
   id = try_join(try_invite(admin, name).text_at("code"), "{name}'s password").text_at("id")
   Person { id, client: signed_in(name) }
 }
+
+pub fn add_subsystem(admin: TestClient, name: Str) -> Reply {
+  admin.post("/subsystems", json.object().put("name", name).finish())
+}

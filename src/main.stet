@@ -14,9 +14,11 @@ import server/session_sql
 import ./access { Role }
 import ./accounts
 import ./database
+import ./subsystems
 
 fn add_routes(edit router: http.Router<Text>) {
   accounts.add_routes(edit router)
+  subsystems.add_routes(edit router)
   router.health("/healthz", () => true)
 }
 
