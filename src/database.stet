@@ -1,6 +1,7 @@
 // The tables, and how accounts are kept in them.
 
 import server/db
+import server/db_group
 import server/idempotency_sql
 import server/jobs_sql
 import server/members
@@ -35,5 +36,7 @@ pub Migrations is db.Schema {
         create index crew_by_member on crew_member (member_id)
         """,
     ),
+    db_group.create_table,
+    db.step("create_run", "create table run (number bigint primary key, delivered text not null)"),
   ]
 }

@@ -14,11 +14,13 @@ import server/session_sql
 import ./access { Role }
 import ./accounts
 import ./database
+import ./runs
 import ./subsystems
 
 fn add_routes(edit router: http.Router<Text>) {
   accounts.add_routes(edit router)
   subsystems.add_routes(edit router)
+  runs.add_routes(edit router)
   router.health("/healthz", () => true)
 }
 
