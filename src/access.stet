@@ -1,10 +1,13 @@
 // Who is calling, and which rows they may reach.
 
+import error
 import json { Json }
 import sql
-import server/http { Staff }
+import server/db { Tx }
+import server/http { SignedIn, Staff }
 import server/members_sql
 import server/tables
+import server/verbs
 
 // ## Callers
 
@@ -19,6 +22,22 @@ pub Role is Json
 
 pub fn role_with_rank(rank: Int) -> Role {
   Role.all.first_where(role => role.rank == rank) else panic("only a Role's rank is ever stored")
+}
+
+// Someone who is on the crew of at least one subsystem. A role doesn't put anyone on a crew.
+pub check Shifter { pub readonly id: Text, pub readonly crews: Set<Text> }
+
+pub Shifter is verbs.Caller<Text> {
+  checks = ["on a crew"]
+
+  fn admit(take by: SignedIn<Text>, _given: (), edit tx: Tx) -> Shifter {
+    crews = tx.all<Text>("select subsystem from {crew_members()} where member_id = {by.id}")
+    if crews.is_empty() {
+      fail error.forbidden("You aren't on a crew.", code: "not_on_crew")
+    }
+
+    Shifter { id: by.id, crews: Set.of(crews) }
+  }
 }
 
 // ## Tables

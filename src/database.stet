@@ -38,5 +38,16 @@ pub Migrations is db.Schema {
     ),
     db_group.create_table,
     db.step("create_run", "create table run (number bigint primary key, delivered text not null)"),
+    db.step(
+      "create_flag_sheet",
+      """
+        create table flag_sheet (
+          run_number bigint not null references run,
+          subsystem text not null references subsystem,
+          revision bigint not null,
+          marks text not null,
+          primary key (run_number, subsystem))
+        """,
+    ),
   ]
 }

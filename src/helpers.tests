@@ -6,6 +6,7 @@ import server/db { Schema }
 import server/scenarios { Reply, TestClient, anonymous, as_user }
 import server/test_db
 import ./database
+import ./intervals { Interval }
 import ./main
 
 pub fn with_server(scene: fn()) {
@@ -39,4 +40,41 @@ pub fn add_member(admin: TestClient, name: Str) -> Person {
 
 pub fn add_subsystem(admin: TestClient, name: Str) -> Reply {
   admin.post("/subsystems", json.object().put("name", name).finish())
+}
+
+// Returns a new member of these subsystems' crews, who is signed in.
+pub fn add_shifter(admin: TestClient, name: Str, subsystems: [Str]) -> Person {
+  shifter = add_member(admin, name)
+  for subsystem in subsystems {
+    expect admin.put("/subsystems/{subsystem}/crew/{shifter.id}", "").status() == 204
+  }
+
+  shifter
+}
+
+// Ann is on the crew of tracking, and Bo on those of tracking and calo.
+pub data ControlRoom { admin: TestClient, ann: Person, bo: Person }
+
+// Run 7 has eight blocks, and each delivered twice as much as the last, so a total tells which
+// blocks are in it.
+pub fn control_room() -> ControlRoom {
+  admin = signed_in("admin")
+  for name in ["tracking", "calo", "muon"] { expect add_subsystem(admin, name).status() == 201 }
+  expect admin.put("/runs/7", `{"blocks":[1,2,4,8,16,32,64,128]}`).status() == 204
+  ControlRoom {
+    ann: add_shifter(admin, "ann", ["tracking"]),
+    bo: add_shifter(admin, "bo", ["tracking", "calo"]),
+    admin,
+  }
+}
+
+// Returns the JSON of a list of intervals, each given as its first and last block.
+pub fn stretches(pairs: [(Int, Int)]) -> Text {
+  json.encode(pairs.map(((first, last)) => Interval { first, last }))
+}
+
+pub fn Person.mark(self, run: Int, subsystem: Str, verdict: Str, pairs: [(Int, Int)]) -> Reply {
+  verdicts = json.object().put(verdict, pairs.map(((first, last)) => Interval { first, last }))
+  body = json.object().object("flags", json.object().object(subsystem, verdicts))
+  @client.patch("/runs/{run}/flags", body.finish())
 }

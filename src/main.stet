@@ -14,6 +14,7 @@ import server/session_sql
 import ./access { Role }
 import ./accounts
 import ./database
+import ./flags
 import ./runs
 import ./subsystems
 
@@ -21,6 +22,7 @@ fn add_routes(edit router: http.Router<Text>) {
   accounts.add_routes(edit router)
   subsystems.add_routes(edit router)
   runs.add_routes(edit router)
+  flags.add_routes(edit router)
   router.health("/healthz", () => true)
 }
 

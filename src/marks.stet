@@ -1,6 +1,6 @@
 // What one subsystem's crew has said about each block of a run.
 
-import ./intervals { Interval }
+import ./intervals { Interval, covers }
 
 pub table Mark | letter: Ascii {
   unmarked     | '-'
@@ -14,6 +14,19 @@ pub data Marks { by_block: List<Mark> = [] }
 
 pub fn Marks.at(self, block: Int) -> Mark {
   if 1 <= block <= @by_block.size { @by_block[block - 1] } else { :unmarked }
+}
+
+// Gives the blocks in `stretches` this mark.
+pub fn Marks.set(edit self, stretches: [Interval], mark: Mark) {
+  require every stretch in stretches { 1 <= stretch.first <= stretch.last }
+  claim every block: Int {
+    @at(block) == if covers(stretches, block) { mark } else { (old self).at(block) }
+  }
+
+  for stretch in stretches {
+    @by_block.grow_to(stretch.last, :unmarked)
+    for at in stretch.first - 1..stretch.last { @by_block[at] = mark }
+  }
 }
 
 // Returns the blocks that have this mark.

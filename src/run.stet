@@ -1,16 +1,26 @@
 // One run, as it's changed: a plain value, which run_store.stet locks, loads and saves.
 
 import error
-import json
+import json { Json }
 import sql { Row }
+import ./intervals { Interval, covers }
 import ./luminosity { Delivered }
+import ./marks { Mark, Marks }
 
 pub type RunNumber = Int where it >= 1
 
 pub data Blocks is Row { delivered: json.AsText<Delivered> }
 
-// `blocks` is none until the run has been recorded.
-pub data Run { blocks: Blocks? = none }
+// One subsystem's flags. `revision` counts their changes.
+pub data Sheet is Row { revision: Int = 0, marks: Marks = Marks {} }
+
+// `blocks` is none until the run has been recorded, and a subsystem has no sheet until it has
+// flags.
+pub data Run { blocks: Blocks? = none, sheets: Map<Text, Sheet> = Map() }
+
+pub spec fn Run.mark(self, subsystem: Text, block: Int) -> Mark {
+  if @sheets.get(subsystem) is some(sheet) { sheet.marks.at(block) } else { :unmarked }
+}
 
 pub fn Run.block_count(self) -> Size { @blocks?.delivered.value.size else 0 }
 
@@ -26,4 +36,100 @@ pub fn Run.record(edit self, delivered: Delivered) {
   }
 
   @blocks = Blocks { delivered: json.AsText(delivered) }
+}
+
+// ## Revising flags
+
+// What a crew says of its subsystem. A block that's in both lists is bad.
+pub data Verdicts is Json { good: List<Interval> = [], bad: List<Interval> = [] }
+
+// The verdicts of one or more subsystems, by name.
+pub type Revision = Map<Text, Verdicts>
+
+spec fn Verdicts.applied_to(self, before: Mark, block: Int) -> Mark {
+  if covers(@bad, block) { :bad } else if covers(@good, block) { :good } else { before }
+}
+
+spec fn are_within(stretches: [Interval], block_count: Int) -> Bool {
+  every stretch in stretches { 1 <= stretch.first <= stretch.last <= block_count }
+}
+
+fn check_within(stretches: [Interval], block_count: Size) {
+  claim succeeds == are_within(stretches, block_count)
+
+  for stretch in stretches {
+    if not (1 <= stretch.first <= stretch.last <= block_count) {
+      fail error.bad_request(
+        "Blocks {stretch.first} to {stretch.last} aren't an interval within 1 to {block_count}.",
+        code: "bad_interval",
+      )
+    }
+  }
+}
+
+fn check_on_crew(crews: Set<Text>, subsystem: Text) {
+  if not crews.has(subsystem) {
+    fail error.forbidden("You aren't on that subsystem's crew.", code: "not_on_crew")
+  }
+}
+
+fn Sheet.revise(edit self, verdicts: Verdicts) {
+  require every stretch in verdicts.good { 1 <= stretch.first <= stretch.last }
+  require every stretch in verdicts.bad { 1 <= stretch.first <= stretch.last }
+  claim every block: Int {
+    @marks.at(block) == verdicts.applied_to((old @marks).at(block), block)
+  }
+
+  var marks = copy @marks
+  marks.set(verdicts.good, :good)
+  marks.set(verdicts.bad, :bad)
+  if marks != @marks {
+    @marks = marks
+    @revision += 1
+  }
+}
+
+// Applies all of `revision`, or none of it, for someone who is on the crews of these subsystems.
+pub fn Run.revise(edit self, crews: Set<Text>, revision: Revision) {
+  claim succeeds
+    == ((old @blocks) is not none and every subsystem, verdicts in revision {
+      crews.has(subsystem)
+        and are_within(verdicts.good, (old self).block_count())
+        and are_within(verdicts.bad, (old self).block_count())
+    })
+
+  claim if fails { identical(self, old self) }
+  claim @blocks == old @blocks
+  claim every subsystem: Text {
+    revision.has(subsystem) or @sheets.get(subsystem) == (old @sheets).get(subsystem)
+  }
+
+  claim if succeeds {
+    every subsystem, verdicts in revision {
+      every block: Int {
+        @mark(subsystem, block) == verdicts.applied_to((old self).mark(subsystem, block), block)
+      }
+    }
+  }
+
+  if @blocks is none { fail error.not_found() }
+  for subsystem, verdicts in revision {
+    check_on_crew(crews, subsystem)
+    check_within(verdicts.good, @block_count())
+    check_within(verdicts.bad, @block_count())
+  }
+
+  for subsystem, verdicts in revision {
+    invariant every name: Text {
+      (revision.has(name) and not _rest.has(name)) or @sheets.get(name) == (old @sheets).get(name)
+    }
+
+    invariant every name, done in revision {
+      _rest.has(name) or every block: Int {
+        @mark(name, block) == done.applied_to((old self).mark(name, block), block)
+      }
+    }
+
+    @sheets.get_or_insert(subsystem, Sheet {}).revise(verdicts)
+  }
 }

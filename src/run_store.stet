@@ -5,14 +5,20 @@ import json
 import sql
 import server/db { Tx }
 import server/db_group
+import server/http { Staff }
 import server/tables as sql_tables
+import ./access { Shifter }
 import ./luminosity { Delivered }
-import ./run { Run, RunNumber }
+import ./run { Revision, Run, RunNumber }
 
 pub type Runs {}
 Runs is sql_tables.Shared { name = "run" }
 
+pub type Sheets {}
+Sheets is sql_tables.Shared { name = "flag_sheet" }
+
 pub fn runs() -> sql.Rows<Runs> { Runs.rows().read_only() }
+pub fn sheets() -> sql.Rows<Sheets> { Sheets.rows().read_only() }
 
 pub data StoredRun is sql.Row { number: Int, delivered: json.AsText<Delivered> }
 
@@ -23,29 +29,53 @@ pub fn delivered_in(edit tx: Tx, number: RunNumber) -> Delivered {
 
 fn run_tables(edit run: Run, edit tables: db_group.Tables) {
   tables.row("run (number)", edit run.blocks)
+  tables.rows_by_text("flag_sheet (run_number, subsystem)", edit run.sheets)
+}
+
+pub fn record(edit tx: Tx, _: Staff<Text>, number: RunNumber, delivered: Delivered) {
+  update(edit tx, number, Set(), (run, _) => run.record(delivered))
+}
+
+pub fn revise(edit tx: Tx, shifter: Shifter, number: RunNumber, revision: Revision) {
+  update(edit tx, number, shifter.crews, (run, crews) => run.revise(crews, revision))
 }
 
 // Locks the run, calls `change` on it and saves the result. If `change` fails, nothing is saved.
-pub fn update<T: Owned>(
+// `crews` has the subsystems that the caller may act for.
+fn update<T: Owned>(
   edit tx: Tx,
   number: RunNumber,
-  change: pure fn(edit Run) -> T fails error.Error,
+  crews: Set<Text>,
+  change: pure fn(edit Run, Set<Text>) -> T fails error.Error,
 ) -> T {
   key = db_group.key(["{number}"])
-  db_group.update(
+  (outcome, _) = db_group.update(
     edit tx,
     key,
     Run {},
     run_tables,
     _ => true,
-    run => keep_rules(edit run, change),
-  ).0
+    run => { keep_rules(edit run, crews, change) },
+  )
+
+  outcome
 }
 
 // These claims are proved for each `change` that the program passes to `update`.
-fn keep_rules<T: Owned>(edit run: Run, change: pure fn(edit Run) -> T fails error.Error) -> T {
+fn keep_rules<T: Owned>(
+  edit run: Run,
+  crews: Set<Text>,
+  change: pure fn(edit Run, Set<Text>) -> T fails error.Error,
+) -> T {
   // A run never loses a block.
   claim if succeeds { run.block_count() >= (old run).block_count() }
 
-  change(edit run)
+  // Only a subsystem's crew changes its sheet.
+  claim every subsystem: Text {
+    if succeeds and not crews.has(subsystem) {
+      run.sheets.get(subsystem) == (old run).sheets.get(subsystem)
+    }
+  }
+
+  change(edit run, crews)
 }

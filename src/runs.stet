@@ -39,6 +39,6 @@ fn show(_: SignedIn<Text>, edit tx: Tx, number: RunNumber) -> RunView {
 
 data Recording is Json { blocks: Delivered }
 
-fn record(_: Staff<Text>, edit tx: Tx, number: RunNumber, recording: Recording) {
-  run_store.update(edit tx, number, run => run.record(recording.blocks))
+fn record(staff: Staff<Text>, edit tx: Tx, number: RunNumber, recording: Recording) {
+  run_store.record(edit tx, staff, number, recording.blocks)
 }

@@ -1,0 +1,53 @@
+// The routes that show and revise a run's flags.
+
+import error
+import json { Json }
+import server/db { Tx }
+import server/http { SignedIn }
+import server/verbs { Verbs }
+import ./access { Shifter }
+import ./intervals { Interval }
+import ./run { Revision, RunNumber, Sheet }
+import ./run_store
+import ./subsystems
+
+pub fn add_routes(edit router: http.Router<Text>) {
+  router.query("GET /runs/:number/flags/:subsystem", show)
+  router.with(http.Options { max_body: 1 << 20 }, group => {
+    group.change("PATCH /runs/:number/flags", revise)
+  })
+}
+
+data SheetView is Json {
+  revision: Int,
+  good: List<Interval>,
+  bad: List<Interval>,
+  unmarked: List<Interval>,
+}
+
+fn show(
+  _: SignedIn<Text>,
+  edit tx: Tx,
+  number: RunNumber,
+  subsystem: subsystems.Name,
+) -> SheetView {
+  if not subsystems.names(edit tx).has(subsystem) { fail error.not_found() }
+  block_count = run_store.delivered_in(edit tx, number).size
+  sheet = tx.one<Sheet>(
+    "select * from {run_store.sheets()} where run_number = {number} and subsystem = {subsystem}"
+  ) else Sheet {}
+
+  is_unmarked = List.filled_by(block_count, at => sheet.marks.at(at + 1) == :unmarked)
+  SheetView {
+    revision: sheet.revision,
+    good: sheet.marks.intervals_of(:good),
+    bad: sheet.marks.intervals_of(:bad),
+    unmarked: intervals.merge(is_unmarked),
+  }
+}
+
+data Revising is Json { flags: Revision }
+
+fn revise(shifter: Shifter, edit tx: Tx, number: RunNumber, revising: Revising) {
+  run_store.revise(edit tx, shifter, number, revising.flags)
+}
