@@ -1,5 +1,6 @@
 // Works out a good-run list from the flags.
 
+import error
 import json { Json }
 import ./intervals { Interval, are_sorted_and_apart, covers }
 import ./luminosity { Delivered, Luminosity }
@@ -79,4 +80,39 @@ fn sum_included(delivered: Delivered, is_included: [Bool]) -> Luminosity {
   }
 
   total
+}
+
+// ## A list of many runs
+
+// A list is built in memory, so it has a limit.
+const max_intervals = 500_000
+
+// The runs that have any good block, and their total.
+pub type GoodRunList {
+  pub readonly runs: List<GoodRun> = [],
+  pub readonly luminosity: Luminosity = 0,
+  interval_count: Int = 0,
+}
+  claim @luminosity.units == @runs.sum(good => good.luminosity.units)
+  claim @interval_count == @runs.sum(good => good.intervals.size)
+
+pub fn GoodRunList.new() -> GoodRunList { GoodRunList {} }
+
+// A list that would be too large is refused, and never cut short.
+pub fn GoodRunList.add(edit self, take good: GoodRun) {
+  claim if succeeds {
+    @runs == if (old good).intervals.is_empty() { old @runs } else { old @runs + [old good] }
+  }
+
+  if good.intervals.is_empty() { return }
+  total = @luminosity.checked_add(good.luminosity) else fail too_large()
+  if good.intervals.size > max_intervals - @interval_count { fail too_large() }
+
+  @luminosity = total
+  @interval_count += good.intervals.size
+  @runs.push(good)
+}
+
+fn too_large() -> error.Error {
+  error.new(422, "That list is too large. Ask for fewer runs at a time.", code: "too_large")
 }

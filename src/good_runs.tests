@@ -36,3 +36,26 @@ test "a run's part matches a reading of each block" (first: Block, rest: List<Bl
 
   expect found.luminosity == total
 }
+
+test "a list is refused once it has too many intervals, or a total that can't be held" {
+  striped = good_run(
+    1,
+    List.filled(10_000, BlockLuminosity.units(1)),
+    flags_of([("calo", "gb".repeat(5_000))]),
+    ["calo"],
+  )
+  var long = GoodRunList.new()
+  for _ in 0..100 { long.add(striped) }
+  expect long.luminosity == 0.5
+  expect long.add(striped) fails error.Error { status: 422, .. }
+
+  bright = good_run(
+    1,
+    List.filled(10_000, BlockLuminosity.units(1_000_000_000_000)),
+    flags_of([("calo", "g".repeat(10_000))]),
+    ["calo"],
+  )
+  var heavy = GoodRunList.new()
+  for _ in 0..922 { heavy.add(bright) }
+  expect heavy.add(bright) fails error.Error { status: 422, .. }
+}
