@@ -1,7 +1,6 @@
 // Works out a good-run list from the flags.
 
 import error
-import json { Json }
 import ./intervals { Interval, are_sorted_and_apart, covers }
 import ./luminosity { Delivered, Luminosity }
 import ./marks { Marks }
@@ -9,7 +8,12 @@ import ./marks { Marks }
 // The flags of one run, by subsystem. A subsystem that has marked nothing needn't be there.
 pub type Flags = Map<Text, Marks>
 
-pub data GoodRun is Json { run: Int, intervals: List<Interval>, luminosity: Luminosity }
+pub data GoodRun {
+  run: Int,
+  intervals: List<Interval>,
+  interval_luminosities: List<Luminosity>,  // In the same order as `intervals`.
+  luminosity: Luminosity,
+}
 
 spec fn has_marked_good(flags: Flags, subsystem: Text, block: Int) -> Bool {
   flags.get(subsystem) is some(marks)
@@ -33,6 +37,11 @@ pub fn good_run(run: Int, delivered: Delivered, flags: Flags, required: [Text]) 
   claim result.luminosity.units
     == range_list(0, delivered.size)
       .sum(at => if covers(result.intervals, at + 1) { delivered[at].units } else { 0 })
+  claim result.interval_luminosities.size == result.intervals.size
+  claim every i, interval in result.intervals {
+    result.interval_luminosities[i].units
+      == delivered[interval.first - 1..interval.last].sum(amount => amount.units)
+  }
 
   // Nobody is given a block that one of their subsystems marked bad.
   claim every subsystem in required {
@@ -42,9 +51,13 @@ pub fn good_run(run: Int, delivered: Delivered, flags: Flags, required: [Text]) 
   }
 
   is_included = good_for_all(delivered.size, flags, required)
+  merged = intervals.merge(is_included)
   GoodRun {
     run,
-    intervals: intervals.merge(is_included),
+    interval_luminosities: merged.map(
+      interval => delivered[interval.first - 1..interval.last].sum()
+    ),
+    intervals: merged,
     luminosity: sum_included(delivered, is_included),
   }
 }

@@ -35,6 +35,7 @@ test "a run's part matches a reading of each block" (first: Block, rest: List<Bl
   }
 
   expect found.luminosity == total
+  expect found.interval_luminosities.sum() == total
 }
 
 test "a list is refused once it has too many intervals, or a total that can't be held" {

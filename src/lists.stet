@@ -1,10 +1,12 @@
 // The routes that give analysts their good-run lists.
 
+import csv
 import error
 import json { Json }
 import sql { Row }
 import server/db { Tx }
 import server/http { SignedIn }
+import server/sheets
 import server/verbs { Verbs }
 import ./good_runs { Flags, GoodRun, GoodRunList }
 import ./luminosity { Luminosity }
@@ -14,7 +16,10 @@ import ./run_store { StoredRun }
 import ./subsystems
 
 pub fn add_routes(edit router: http.Router<Text>) {
-  router.with(http.Options { time_limit: 60s }, group => { group.query("GET /good-runs", show) })
+  router.with(http.Options { time_limit: 60s }, group => {
+    group.query("GET /good-runs", show)
+    group.query("GET /good-runs.csv", download)
+  })
 }
 
 // The subsystems are one field, with commas, since a query's unknown fields are ignored. If each
@@ -25,12 +30,38 @@ data Study is http.Query {
   last_run: RunNumber? = none,
 }
 
-data ListView is Json { subsystems: List<Text>, luminosity: Luminosity, runs: List<GoodRun> }
+data IntervalView is Json { first: Int, last: Int, luminosity: Luminosity }
+data RunView is Json { run: Int, luminosity: Luminosity, intervals: List<IntervalView> }
+data ListView is Json { subsystems: List<Text>, luminosity: Luminosity, runs: List<RunView> }
+
+fn view_of(good: GoodRun) -> RunView {
+  intervals = List.filled_by(good.intervals.size, i => IntervalView {
+    first: good.intervals[i].first,
+    last: good.intervals[i].last,
+    luminosity: good.interval_luminosities[i],
+  })
+
+  RunView { run: good.run, luminosity: good.luminosity, intervals }
+}
 
 fn show(_: SignedIn<Text>, edit tx: Tx, study: Study) -> ListView {
   required = required_by(edit tx, study)
   list = build(edit tx, study, required)
-  ListView { subsystems: required, luminosity: list.luminosity, runs: list.runs }
+  ListView { subsystems: required, luminosity: list.luminosity, runs: list.runs.map(view_of) }
+}
+
+// There's no row for the total, so a job can take every row as an interval.
+fn download(_: SignedIn<Text>, edit tx: Tx, study: Study) -> http.Response {
+  list = build(edit tx, study, required_by(edit tx, study))
+  var sheet = csv.Writer.for_programs(',')
+  sheet.write_row(["run", "first_block", "last_block", "luminosity"])
+  for good in list.runs {
+    for IntervalView { first, last, luminosity } in view_of(good).intervals {
+      sheet.write_row(["{good.run}", "{first}", "{last}", luminosity.text()])
+    }
+  }
+
+  sheets.download("good-runs.csv", sheet)
 }
 
 fn required_by(edit tx: Tx, study: Study) -> List<Text> {
@@ -74,13 +105,13 @@ fn build(edit tx: Tx, study: Study, required: [Text]) -> GoodRunList {
 data StoredMarks is Row { run_number: Int, subsystem: Text, marks: Marks }
 
 fn flags_by_run(edit tx: Tx, numbers: [Int], required: [Text]) -> Map<Int, Flags> {
-  sheets = tx.all<StoredMarks>("""
+  stored = tx.all<StoredMarks>("""
     select run_number, subsystem, marks from {run_store.sheets()}
     where run_number = any({numbers}) and subsystem = any({required})
     """)
 
   var flags = Map<Int, Flags>()
-  for StoredMarks { run_number, subsystem, marks } in take sheets {
+  for StoredMarks { run_number, subsystem, marks } in take stored {
     flags.get_or_insert(run_number, Map()).put(subsystem, marks)
   }
 

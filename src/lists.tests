@@ -13,10 +13,11 @@ test "an analyst gets the blocks that are good for every subsystem that they nam
     _ = bo.mark(7, "calo", "bad", [(3, 4)])
 
     expect analyst.get("/good-runs?subsystems=tracking").json_at("runs.0.intervals")
-      == stretches([(1, 8)])
+      == `[{"first":1,"last":8,"luminosity":255.000000}]`
     expect analyst.get("/good-runs?subsystems=tracking,calo,calo").body
       == `{"subsystems":["calo","tracking"],"luminosity":115.000000,"runs":[{"run":7,`
-        + `"intervals":[{"first":1,"last":2},{"first":5,"last":7}],"luminosity":115.000000}]}`
+        + `"luminosity":115.000000,"intervals":[{"first":1,"last":2,"luminosity":3.000000},`
+        + `{"first":5,"last":7,"luminosity":112.000000}]}]}`
     expect analyst.get("/good-runs?subsystems=tracking,muon").body
       == `{"subsystems":["muon","tracking"],"luminosity":0.000000,"runs":[]}`
     expect anonymous().get("/good-runs?subsystems=tracking").status() == 401
@@ -68,6 +69,7 @@ test "a mistake in a study is refused, and doesn't change the list" {
       "subsystems=calo&first_run=8&last_run=7",
     ] {
       expect admin.get("/good-runs?{query}").status() == 400
+      expect admin.get("/good-runs.csv?{query}").status() == 400
     }
   })
 }
@@ -90,5 +92,22 @@ test "a list never has half of a revision" {
         expect bo.client.patch("/runs/7/flags", body).status() == 204
       }
     })
+  })
+}
+
+test "a download has a row for each interval" {
+  with_server(() => {
+    ControlRoom { admin, ann, .. } = control_room()
+    header = "run,first_block,last_block,luminosity\r\n"
+    expect admin.get("/good-runs.csv?subsystems=tracking").body == header
+
+    _ = admin.put("/runs/9", `{"blocks":[0.000001]}`)
+    _ = ann.mark(9, "tracking", "good", [(1, 1)])
+    _ = ann.mark(7, "tracking", "good", [(2, 3), (5, 5)])
+    file = admin.get("/good-runs.csv?subsystems=tracking")
+    expect file.body == header + "7,2,3,6.000000\r\n7,5,5,16.000000\r\n9,1,1,0.000001\r\n"
+    expect file.header("content-type") == "text/csv; charset=utf-8"
+    expect file.header("content-disposition").contains("good-runs.csv")
+    expect anonymous().get("/good-runs.csv?subsystems=tracking").status() == 401
   })
 }
