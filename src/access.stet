@@ -6,6 +6,7 @@ import sql
 import server/db { Tx }
 import server/http { SignedIn, Staff }
 import server/members_sql
+import server/row
 import server/tables
 import server/verbs
 
@@ -25,7 +26,7 @@ pub fn role_with_rank(rank: Int) -> Role {
 }
 
 // Someone who is on the crew of at least one subsystem. A role doesn't put anyone on a crew.
-pub check Shifter { pub readonly id: Text, pub readonly crews: Set<Text> }
+pub check Shifter { pub readonly id: Text, pub readonly name: Text, pub readonly crews: Set<Text> }
 
 pub Shifter is verbs.Caller<Text> {
   checks = ["on a crew"]
@@ -36,7 +37,10 @@ pub Shifter is verbs.Caller<Text> {
       fail error.forbidden("You aren't on a crew.", code: "not_on_crew")
     }
 
-    Shifter { id: by.id, crews: Set.of(crews) }
+    name = row.required(
+      tx.one<Text>("select person.name from {member_names()} person where person.id = {by.id}")
+    )
+    Shifter { id: by.id, name, crews: Set.of(crews) }
   }
 }
 

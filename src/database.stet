@@ -2,6 +2,7 @@
 
 import server/db
 import server/db_group
+import server/db_rules
 import server/idempotency_sql
 import server/jobs_sql
 import server/members
@@ -49,5 +50,24 @@ pub Migrations is db.Schema {
           primary key (run_number, subsystem))
         """,
     ),
+    db.step(
+      "create_sign_off",
+      """
+        alter table flag_sheet add column signed text not null default '';
+        create table sign_off (
+          id bigserial primary key,
+          run_number bigint not null,
+          subsystem text not null,
+          revision bigint not null,
+          marks text not null,
+          signer_id text not null references st_member,
+          signer_name text not null,
+          signed_at timestamptz not null default now(),
+          foreign key (run_number, subsystem) references flag_sheet,
+          constraint signed_once unique (run_number, subsystem, revision))
+        """,
+    ),
+    db_rules.on_update("sign_off_never_changes", "sign_off", "false"),
+    db_rules.on_delete("sign_off_is_kept", "sign_off", "false"),
   ]
 }

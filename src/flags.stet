@@ -7,7 +7,7 @@ import server/http { SignedIn }
 import server/verbs { Verbs }
 import ./access { Shifter }
 import ./intervals { Interval }
-import ./run { Revision, RunNumber, Sheet }
+import ./run { Revision, RunNumber, Sheet, Verdicts }
 import ./run_store
 import ./subsystems
 
@@ -23,6 +23,7 @@ data SheetView is Json {
   good: List<Interval>,
   bad: List<Interval>,
   unmarked: List<Interval>,
+  unsigned: Verdicts,
 }
 
 fn show(
@@ -43,6 +44,7 @@ fn show(
     good: sheet.marks.intervals_of(:good),
     bad: sheet.marks.intervals_of(:bad),
     unmarked: intervals.merge(is_unmarked),
+    unsigned: Verdicts.of(sheet.unsigned()),
   }
 }
 

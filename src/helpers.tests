@@ -78,3 +78,8 @@ pub fn Person.mark(self, run: Int, subsystem: Str, verdict: Str, pairs: [(Int, I
   body = json.object().object("flags", json.object().object(subsystem, verdicts))
   @client.patch("/runs/{run}/flags", body.finish())
 }
+
+pub fn Person.sign_off(self, run: Int, subsystem: Str, revision: Int) -> Reply {
+  body = json.object().put("subsystem", subsystem).put("revision", revision)
+  @client.post("/runs/{run}/sign-offs", body.finish())
+}

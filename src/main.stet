@@ -15,6 +15,7 @@ import ./access { Role }
 import ./accounts
 import ./database
 import ./flags
+import ./handover
 import ./lists
 import ./runs
 import ./subsystems
@@ -24,6 +25,7 @@ fn add_routes(edit router: http.Router<Text>) {
   subsystems.add_routes(edit router)
   runs.add_routes(edit router)
   flags.add_routes(edit router)
+  handover.add_routes(edit router)
   lists.add_routes(edit router)
   router.health("/healthz", () => true)
 }

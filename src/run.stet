@@ -11,8 +11,9 @@ pub type RunNumber = Int where it >= 1
 
 pub data Blocks is Row { delivered: json.AsText<Delivered> }
 
-// One subsystem's flags. `revision` counts their changes.
-pub data Sheet is Row { revision: Int = 0, marks: Marks = Marks {} }
+// One subsystem's flags. `revision` counts the changes to `marks`, and `signed` is what they were
+// at the last sign-off.
+pub data Sheet is Row { revision: Int = 0, marks: Marks = Marks {}, signed: Marks = Marks {} }
 
 // `blocks` is none until the run has been recorded, and a subsystem has no sheet until it has
 // flags.
@@ -42,6 +43,10 @@ pub fn Run.record(edit self, delivered: Delivered) {
 
 // What a crew says of its subsystem. A block that's in both lists is bad.
 pub data Verdicts is Json { good: List<Interval> = [], bad: List<Interval> = [] }
+
+pub fn Verdicts.of(marks: Marks) -> Verdicts {
+  Verdicts { good: marks.intervals_of(:good), bad: marks.intervals_of(:bad) }
+}
 
 // The verdicts of one or more subsystems, by name.
 pub type Revision = Map<Text, Verdicts>
@@ -132,4 +137,55 @@ pub fn Run.revise(edit self, crews: Set<Text>, revision: Revision) {
 
     @sheets.get_or_insert(subsystem, Sheet {}).revise(verdicts)
   }
+}
+
+// ## Signing flags off
+
+// Returns the flags that differ from what was last signed, with the other blocks unmarked.
+pub fn Sheet.unsigned(self) -> Marks {
+  claim every block: Int {
+    result.at(block)
+      == if @marks.at(block) == @signed.at(block) { :unmarked } else { @marks.at(block) }
+  }
+
+  Marks {
+    by_block: List.filled_by(@marks.by_block.size, at => {
+      mark = @marks.by_block[at]
+      if mark == @signed.at(at + 1) { :unmarked } else { mark }
+    }),
+  }
+}
+
+// Signs off a subsystem's unsigned flags, and returns them. `seen` is the revision that the signer
+// looked at, so that nobody signs for a flag that was changed behind their back.
+pub fn Run.sign_off(edit self, crews: Set<Text>, subsystem: Text, seen: Int) -> Marks {
+  claim succeeds
+    == (crews.has(subsystem)
+      and (old @blocks) is not none
+      and (old @sheets).get(subsystem) is some(sheet)
+      and sheet.revision == seen
+      and sheet.marks != sheet.signed)
+  claim if succeeds and (old @sheets).get(subsystem) is some(sheet) {
+    result == sheet.unsigned() and @sheets.get(subsystem) == Sheet { ..sheet, signed: sheet.marks }
+  }
+
+  claim every other: Text {
+    other == subsystem or @sheets.get(other) == (old @sheets).get(other)
+  }
+
+  if @blocks is none { fail error.not_found() }
+  check_on_crew(crews, subsystem)
+  edit sheet = @sheets.get(subsystem) else fail nothing_to_sign()
+  if sheet.revision != seen {
+    fail error.conflict("The flags have changed. Look at them again.", code: "revised")
+  }
+
+  if sheet.marks == sheet.signed { fail nothing_to_sign() }
+  newly_signed = sheet.unsigned()
+  sheet.signed = sheet.marks
+  newly_signed
+}
+
+fn nothing_to_sign() -> error.Error {
+  error.conflict("There are no unsigned flags.", code: "nothing_to_sign")
 }

@@ -6,9 +6,11 @@ import sql
 import server/db { Tx }
 import server/db_group
 import server/http { Staff }
+import server/row
 import server/tables as sql_tables
 import ./access { Shifter }
 import ./luminosity { Delivered }
+import ./marks { Marks }
 import ./run { Revision, Run, RunNumber }
 
 pub type Runs {}
@@ -17,8 +19,12 @@ Runs is sql_tables.Shared { name = "run" }
 pub type Sheets {}
 Sheets is sql_tables.Shared { name = "flag_sheet" }
 
+pub type SignOffs {}
+SignOffs is sql_tables.Shared { name = "sign_off" }
+
 pub fn runs() -> sql.Rows<Runs> { Runs.rows().read_only() }
 pub fn sheets() -> sql.Rows<Sheets> { Sheets.rows().read_only() }
+pub fn sign_offs() -> sql.Rows<SignOffs> { SignOffs.rows().read_only() }
 
 pub data StoredRun is sql.Row { number: Int, delivered: json.AsText<Delivered> }
 
@@ -38,6 +44,34 @@ pub fn record(edit tx: Tx, _: Staff<Text>, number: RunNumber, delivered: Deliver
 
 pub fn revise(edit tx: Tx, shifter: Shifter, number: RunNumber, revision: Revision) {
   update(edit tx, number, shifter.crews, (run, crews) => run.revise(crews, revision))
+}
+
+// `marks` has the flags that were signed.
+pub data SignOff is sql.Row {
+  id: Int,
+  run_number: Int,
+  subsystem: Text,
+  revision: Int,
+  marks: Marks,
+  signer_id: Text,
+  signer_name: Text,
+  signed_at: Moment,
+}
+
+// Sign-offs aren't part of a Run, since no change needs the earlier ones or may touch them.
+pub fn sign_off(
+  edit tx: Tx,
+  signer: Shifter,
+  number: RunNumber,
+  subsystem: Text,
+  seen: Int,
+) -> SignOff {
+  signed =
+    update(edit tx, number, signer.crews, (run, crews) => run.sign_off(crews, subsystem, seen))
+  row.required(tx.execute_one<SignOff>("""
+    insert into {SignOffs.rows()} (run_number, subsystem, revision, marks, signer_id, signer_name)
+    values ({number}, {subsystem}, {seen}, {signed}, {signer.id}, {signer.name}) returning *
+    """))
 }
 
 // Locks the run, calls `change` on it and saves the result. If `change` fails, nothing is saved.
@@ -74,6 +108,16 @@ fn keep_rules<T: Owned>(
   claim every subsystem: Text {
     if succeeds and not crews.has(subsystem) {
       run.sheets.get(subsystem) == (old run).sheets.get(subsystem)
+    }
+  }
+
+  // If a sheet's flags change, its revision goes up. So a signer's revision stands for what they
+  // saw.
+  claim every subsystem, before in (old run).sheets {
+    if succeeds {
+      run.sheets.get(subsystem) is some(after)
+        and (after.revision > before.revision
+          or (after.revision == before.revision and after.marks == before.marks))
     }
   }
 

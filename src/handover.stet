@@ -1,0 +1,69 @@
+// The routes for the end of a shift, when a crew signs its flags off.
+
+import json { Json }
+import server/db { Page, Tx }
+import server/http { Created, SignedIn }
+import server/owned
+import server/row_ids
+import server/verbs { Verbs }
+import ./access { Shifter }
+import ./run { RunNumber, Verdicts }
+import ./run_store { SignOff }
+import ./subsystems
+
+pub fn add_routes(edit router: http.Router<Text>) {
+  router.change("POST /runs/:number/sign-offs", sign_off)
+  router.query("GET /runs/:number/sign-offs", list_sign_offs)
+}
+
+data Signer is Json { id: Text, name: Text }
+
+data SignOffView is Json {
+  id: Int,
+  run: Int,
+  subsystem: Text,
+  revision: Int,
+  flags: Verdicts,
+  signed_by: Signer,
+  signed_at: Moment,
+}
+
+// A sign-off is never deleted, so a retry can always be shown the first reply.
+SignOffView is row_ids.Searchable {
+  skip subsystem
+  skip signed_by
+}
+
+fn view_of(stored: SignOff) -> SignOffView {
+  SignOffView {
+    id: stored.id,
+    run: stored.run_number,
+    subsystem: stored.subsystem,
+    revision: stored.revision,
+    flags: Verdicts.of(stored.marks),
+    signed_by: Signer { id: stored.signer_id, name: stored.signer_name },
+    signed_at: stored.signed_at,
+  }
+}
+
+data Signing is Json { subsystem: subsystems.Name, revision: Int }
+
+fn sign_off(
+  signer: Shifter,
+  edit tx: Tx,
+  number: RunNumber,
+  signing: Signing,
+) -> Created<SignOffView> {
+  Created(view_of(run_store.sign_off(edit tx, signer, number, signing.subsystem, signing.revision)))
+}
+
+fn list_sign_offs(
+  _: SignedIn<Text>,
+  edit tx: Tx,
+  number: RunNumber,
+  paging: owned.Wanted<100>,
+) -> Page<SignOffView> {
+  _ = run_store.delivered_in(edit tx, number)
+  page = tx.page<SignOff>(run_store.sign_offs().where("run_number = {number}"), "id", paging.page())
+  Page { items: page.items.map(view_of), next: page.next }
+}
