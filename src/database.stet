@@ -69,5 +69,9 @@ pub Migrations is db.Schema {
     ),
     db_rules.on_update("sign_off_never_changes", "sign_off", "false"),
     db_rules.on_delete("sign_off_is_kept", "sign_off", "false"),
+    db.step(
+      "index_unsigned_sheets",
+      "create index unsigned_sheets on flag_sheet (subsystem, run_number) where marks <> signed",
+    ),
   ]
 }

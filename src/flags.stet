@@ -1,6 +1,5 @@
 // The routes that show and revise a run's flags.
 
-import error
 import json { Json }
 import server/db { Tx }
 import server/http { SignedIn }
@@ -32,7 +31,7 @@ fn show(
   number: RunNumber,
   subsystem: subsystems.Name,
 ) -> SheetView {
-  if not subsystems.names(edit tx).has(subsystem) { fail error.not_found() }
+  subsystems.check_exists(edit tx, subsystem)
   block_count = run_store.delivered_in(edit tx, number).size
   sheet = tx.one<Sheet>(
     "select * from {run_store.sheets()} where run_number = {number} and subsystem = {subsystem}"

@@ -1,19 +1,43 @@
 // The routes for the end of a shift, when a crew signs its flags off.
 
 import json { Json }
+import sql
 import server/db { Page, Tx }
 import server/http { Created, SignedIn }
 import server/owned
 import server/row_ids
 import server/verbs { Verbs }
 import ./access { Shifter }
-import ./run { RunNumber, Verdicts }
+import ./run { RunNumber, Sheet, Verdicts }
 import ./run_store { SignOff }
 import ./subsystems
 
 pub fn add_routes(edit router: http.Router<Text>) {
+  router.query("GET /subsystems/:subsystem/unsigned", list_unsigned)
   router.change("POST /runs/:number/sign-offs", sign_off)
   router.query("GET /runs/:number/sign-offs", list_sign_offs)
+}
+
+data StoredSheet is sql.Row { run_number: Int, sheet: Sheet }
+data Unsigned is Json { run: Int, revision: Int, flags: Verdicts }
+
+// What a crew has left to sign, in every run.
+fn list_unsigned(
+  _: SignedIn<Text>,
+  edit tx: Tx,
+  subsystem: subsystems.Name,
+  paging: owned.Wanted<100>,
+) -> Page<Unsigned> {
+  subsystems.check_exists(edit tx, subsystem)
+  rows = run_store.sheets().where("subsystem = {subsystem} and marks <> signed")
+  page = tx.page<StoredSheet>(rows, "run_number", paging.page())
+  items = page.items.map(stored => Unsigned {
+    run: stored.run_number,
+    revision: stored.sheet.revision,
+    flags: Verdicts.of(stored.sheet.unsigned()),
+  })
+
+  Page { items, next: page.next }
 }
 
 data Signer is Json { id: Text, name: Text }

@@ -97,3 +97,26 @@ test "the database refuses to change or delete a sign-off, whoever asks" {
     expect admin.get("/runs/7/sign-offs").json_at("items.0") == signed.body
   })
 }
+
+test "a crew sees what it has left to sign in every run" {
+  with_server(() => {
+    ControlRoom { admin, ann, bo } = control_room()
+    _ = admin.put("/runs/8", `{"blocks":[1,1]}`)
+    _ = ann.mark(8, "tracking", "bad", [(2, 2)])
+    _ = ann.mark(7, "tracking", "good", [(1, 8)])
+    _ = bo.mark(7, "calo", "good", [(1, 8)])
+    expect ann.client.get("/subsystems/tracking/unsigned").int_at("items.size") == 2
+
+    _ = ann.sign_off(7, "tracking", 1)
+    expect ann.client.get("/subsystems/tracking/unsigned").json_at("items")
+      == `[{"run":8,"revision":1,"flags":{"good":[],"bad":[{"first":2,"last":2}]}}]`
+
+    // A flag that's changed back is again the one that was signed.
+    _ = ann.sign_off(8, "tracking", 1)
+    _ = bo.mark(8, "tracking", "good", [(2, 2)])
+    expect ann.client.get("/subsystems/tracking/unsigned").int_at("items.0.revision") == 2
+    _ = bo.mark(8, "tracking", "bad", [(2, 2)])
+    expect ann.client.get("/subsystems/tracking/unsigned").int_at("items.size") == 0
+    expect ann.client.get("/subsystems/trigger/unsigned").status() == 404
+  })
+}

@@ -29,6 +29,10 @@ pub fn names(edit tx: Tx) -> List<Text> {
   tx.all<Text>("select name from {access.subsystems()} order by name")
 }
 
+pub fn check_exists(edit tx: Tx, subsystem: Name) {
+  if not names(edit tx).has(subsystem) { fail error.not_found() }
+}
+
 data Person is Json, Row { id: Text, name: Text }
 data Seat is Row { subsystem: Text, person: Person }
 data Subsystem is Json { name: Text, crew: List<Person> }
@@ -64,7 +68,7 @@ fn add(staff: Staff<Text>, edit tx: Tx, new: NewSubsystem) -> Created<NewSubsyst
 }
 
 fn add_to_crew(staff: Staff<Text>, edit tx: Tx, subsystem: Name, id: Str) {
-  if not names(edit tx).has(subsystem) { fail error.not_found() }
+  check_exists(edit tx, subsystem)
   _ = error.found(
     tx.one<Text>("select person.id from {access.member_names()} person where person.id = {id}")
   )
