@@ -1,0 +1,132 @@
+#!/usr/bin/env python3
+"""Runs two copies of the built server on one database, with the largest inputs and racing crews."""
+import contextlib
+import csv
+import io
+import json
+import os
+import subprocess
+import time
+import urllib.error
+import urllib.request
+from concurrent.futures import ThreadPoolExecutor
+from decimal import Decimal
+
+BLOCKS = 10_000
+SUBSYSTEMS = [f"part-{n}" for n in range(100)]
+PORTS = [int(os.environ["PORT"]), int(os.environ["PORT"]) + 1]
+
+
+def call(method, path, body=None, token=None, expected=(200, 201, 204), port=PORTS[0]):
+    headers = {"content-type": "application/json"}
+    if token:
+        headers["authorization"] = f"Bearer {token}"
+    data = None if body is None else json.dumps(body).encode()
+    request = urllib.request.Request(f"http://127.0.0.1:{port}{path}", data, headers, method=method)
+    try:
+        reply = urllib.request.urlopen(request, timeout=90)
+    except urllib.error.HTTPError as refusal:
+        reply = refusal
+    text = reply.read().decode()
+    assert reply.status in expected, (method, path[:80], reply.status, text[:200])
+    return json.loads(text, parse_float=Decimal) if text.startswith("{") else text
+
+
+@contextlib.contextmanager
+def server(port):
+    settings = {"PORT": str(port), "ADMIN_NAME": "admin", "ADMIN_PASSWORD": "admin's password"}
+    process = subprocess.Popen([os.environ["PROGRAM"]], env=os.environ | settings)
+    try:
+        for _ in range(600):
+            with contextlib.suppress(OSError):
+                call("GET", "/healthz", port=port)
+                break
+            time.sleep(0.1)
+        yield
+    finally:
+        process.terminate()
+        process.wait()
+
+
+@contextlib.contextmanager
+def timed(label):
+    start = time.monotonic()
+    yield
+    print(f"{label}: {time.monotonic() - start:.2f} s", flush=True)
+
+
+def log_in(name):
+    return call("POST", "/login", {"name": name, "password": f"{name}'s password"})["token"]
+
+
+def single_blocks(blocks):
+    return [{"first": block, "last": block} for block in blocks]
+
+
+def set_up():
+    admin = log_in("admin")
+    invitation = call("POST", "/invitations", {"name": "ann"}, admin)
+    call("POST", "/join", {"code": invitation["code"], "password": "ann's password"})
+    for name in SUBSYSTEMS:
+        call("POST", "/subsystems", {"name": name}, admin)
+        call("PUT", f"/subsystems/{name}/crew/{invitation['id']}", token=admin)
+    return admin, log_in("ann")
+
+
+def check_largest_run(admin, ann):
+    call("PUT", "/runs/1", {"blocks": [999_999.999999] * BLOCKS}, admin)
+    whole_run = {"first": 1, "last": BLOCKS}
+    with timed("every subsystem in one revision"):
+        call("PATCH", "/runs/1/flags", {"flags": {s: {"good": [whole_run]} for s in SUBSYSTEMS}}, ann)
+    with timed("a body full of whole-run intervals"):
+        call("PATCH", "/runs/1/flags", {"flags": {"part-0": {"good": [whole_run] * 35_000}}}, ann)
+    even = single_blocks(range(2, BLOCKS + 1, 2))
+    call("PATCH", "/runs/1/flags", {"flags": {"part-99": {"bad": even}}}, ann)
+    with timed("a sign-off"):
+        signed = call("POST", "/runs/1/sign-offs", {"subsystem": "part-99", "revision": 2}, ann)
+    assert signed["flags"]["bad"] == even
+
+    found = call("GET", "/good-runs?subsystems=" + ",".join(SUBSYSTEMS), token=ann)
+    assert [i["first"] for i in found["runs"][0]["intervals"]] == list(range(1, BLOCKS, 2))
+    assert found["luminosity"] == Decimal("999999.999999") * (BLOCKS // 2)
+
+
+def check_largest_list(admin, ann):
+    stripes = {"good": single_blocks(range(1, BLOCKS, 2)), "bad": single_blocks(range(2, BLOCKS + 1, 2))}
+    for number in range(2, 102):
+        call("PUT", f"/runs/{number}", {"blocks": [999_999.999999] * BLOCKS}, admin)
+        call("PATCH", f"/runs/{number}/flags", {"flags": {"part-99": stripes}}, ann)
+
+    total = Decimal("999999.999999") * 500_000
+    with timed("the largest list"):
+        found = call("GET", "/good-runs?subsystems=part-99&last_run=100", token=ann)
+    assert found["luminosity"] == total and len(found["runs"]) == 100
+    with timed("the largest download"):
+        text = call("GET", "/good-runs.csv?subsystems=part-99&last_run=100", token=ann)
+    rows = list(csv.DictReader(io.StringIO(text)))
+    assert len(rows) == 500_000 and sum(Decimal(row["luminosity"]) for row in rows) == total
+    call("GET", "/good-runs.csv?subsystems=part-99", token=ann, expected=[422])
+
+    for path in ["/runs", "/subsystems/part-99/unsigned"]:
+        with timed(f"a full page of {path}"):
+            assert len(call("GET", path, token=ann)["items"]) == 100
+
+
+def check_racing_crews(admin, ann):
+    call("PUT", "/runs/200", {"blocks": [1] * 200}, admin)
+
+    def mark(block):
+        revision = {name: {"good": single_blocks([block])} for name in SUBSYSTEMS[:2]}
+        call("PATCH", "/runs/200/flags", {"flags": revision}, ann, port=PORTS[block % 2])
+
+    with timed("200 revisions of one run from 20 terminals"), ThreadPoolExecutor(20) as pool:
+        list(pool.map(mark, range(1, 201)))
+    found = call("GET", "/good-runs?subsystems=part-0,part-1&first_run=200", token=ann)
+    assert found["runs"][0]["intervals"] == [{"first": 1, "last": 200, "luminosity": 200}]
+
+
+with server(PORTS[0]), server(PORTS[1]):
+    tokens = set_up()
+    check_largest_run(*tokens)
+    check_largest_list(*tokens)
+    check_racing_crews(*tokens)
