@@ -7,6 +7,7 @@ import sql { Row }
 import server/db { Tx }
 import server/http { SignedIn }
 import server/sheets
+import server/slots
 import server/verbs { Verbs }
 import ./good_runs { Flags, GoodRun, GoodRunList }
 import ./luminosity { Luminosity }
@@ -17,8 +18,8 @@ import ./subsystems
 
 pub fn add_routes(edit router: http.Router<Text>) {
   router.with(http.Options { time_limit: 60s }, group => {
-    group.query("GET /good-runs", show)
-    group.query("GET /good-runs.csv", download)
+    group.read("GET /good-runs", show)
+    group.read("GET /good-runs.csv", download)
   })
 }
 
@@ -44,15 +45,14 @@ fn view_of(good: GoodRun) -> RunView {
   RunView { run: good.run, luminosity: good.luminosity, intervals }
 }
 
-fn show(_: SignedIn<Text>, edit tx: Tx, study: Study) -> ListView {
-  required = required_by(edit tx, study)
-  list = build(edit tx, study, required)
+fn show(_: SignedIn<Text>, study: Study) -> ListView {
+  (required, list) = build_in_turn(study)
   ListView { subsystems: required, luminosity: list.luminosity, runs: list.runs.map(view_of) }
 }
 
 // There's no row for the total, so a job can take every row as an interval.
-fn download(_: SignedIn<Text>, edit tx: Tx, study: Study) -> http.Response {
-  list = build(edit tx, study, required_by(edit tx, study))
+fn download(_: SignedIn<Text>, study: Study) -> http.Response {
+  (_, list) = build_in_turn(study)
   var sheet = csv.Writer.for_programs(',')
   sheet.write_row(["run", "first_block", "last_block", "luminosity"])
   for good in list.runs {
@@ -62,6 +62,19 @@ fn download(_: SignedIn<Text>, edit tx: Tx, study: Study) -> http.Response {
   }
 
   sheets.download("good-runs.csv", sheet)
+}
+
+// A list holds a database connection while it's built. So only a few are built at once, or a batch
+// of analysis jobs would keep the crews waiting.
+const max_lists_at_once = 4
+
+// Returns the subsystems that the study requires, and its list.
+fn build_in_turn(study: Study) -> (List<Text>, GoodRunList) {
+  slots.run_when_free("lists", () => max_lists_at_once, 30s, () => db.snapshot(tx => {
+    required = required_by(edit tx, study)
+    list = build(edit tx, study, required)
+    (required, list)
+  })) else fail error.new(429, "Too many lists are being built. Try again soon.", code: "busy")
 }
 
 fn required_by(edit tx: Tx, study: Study) -> List<Text> {

@@ -111,3 +111,13 @@ test "a download has a row for each interval" {
     expect anonymous().get("/good-runs.csv?subsystems=tracking").status() == 401
   })
 }
+
+test "many jobs that ask at once all get their list" {
+  with_server(() => {
+    ControlRoom { admin, ann, .. } = control_room()
+    _ = ann.mark(7, "tracking", "good", [(1, 8)])
+    totals =
+      tasks.map_index(20, _ => admin.get("/good-runs?subsystems=tracking").json_at("luminosity"))
+    expect totals.all(total => total == "255.000000")
+  })
+}
