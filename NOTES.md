@@ -11,3 +11,17 @@
 4. A revision of a run is saved whole or not at all, and never loses another that's made at the same time.
 5. Only a subsystem's crew changes its flags or signs them off.
 6. A sign-off says who signed, covers just the flags that they saw, and never changes afterward.
+
+## Other rules
+- If a revision has a block as both good and bad for one subsystem, it's bad. Between revisions, the later one wins.
+- A block that's been marked can't go back to unmarked.
+- A revision that changes no flag of a subsystem leaves that subsystem's `revision` as it was.
+- A flag that's changed back to what was last signed counts as signed again.
+- Any member of a crew may sign its flags, whoever set them. Who set a flag isn't recorded.
+- A run can gain blocks, which start unmarked, but can't lose any. Correcting its luminosity leaves its flags and sign-offs alone.
+- Runs and subsystems are never deleted or renamed. Accounts are disabled and never deleted, since sign-offs name them.
+- A list has to name at least one subsystem, and an unknown name is refused. A run with no good block is left out.
+- Each server builds four lists at a time. A request that has waited 30 s for its turn gets 429.
+- A coordinator or the admin manages only accounts of a lower role, and can give roles up to their own. Neither may flag or sign without being on the crew.
+- Nobody can set another person's password, since they could then sign in that person's name. Someone who forgets theirs gets a new account.
+- An invitation's code works once, for seven days. Whoever holds it can use it, so put a person on a crew only once they've said that they're in.

@@ -1,3 +1,70 @@
 # Good Run List Builder
 
 An HTTP service on Postgres. Shift crews mark each luminosity block of a run good or bad for their subsystem, and sign their flags off at handover. Analysts name the subsystems that they need, and get the merged intervals that are good for all of them, with the delivered luminosity.
+
+## Running it
+It needs Postgres 14 or later. Build it with `stet build`, and start it on an empty database:
+
+    export DATABASE_URL=postgres://localhost/good_runs
+    ADMIN_NAME=admin ADMIN_PASSWORD='choose a long one' tmp/main
+
+It listens on 127.0.0.1:8080, unless you set HOST or PORT. Several copies can share one database. This goes from there to a list, with curl and jq:
+
+    call() { token=$1 method=$2 route=$3; shift 3; curl -s -X $method "127.0.0.1:8080$route" -H "Authorization: Bearer $token" "$@"; }
+    log_in() { curl -s 127.0.0.1:8080/login --json "{\"name\": \"$1\", \"password\": \"$2\"}" | jq -r .token; }
+
+    admin=$(log_in admin 'choose a long one')
+    code=$(call $admin POST /invitations --json '{"name": "ann"}' | jq -r .code)
+    id=$(curl -s 127.0.0.1:8080/join --json "{\"code\": \"$code\", \"password\": \"known only to ann\"}" | jq -r .id)
+    call $admin POST /subsystems --json '{"name": "tracking"}'
+    call $admin PUT /subsystems/tracking/crew/$id
+    call $admin PUT /runs/7 --json '{"blocks": [1.5, 1.25, 1.2, 1.1, 0.9]}'
+
+    ann=$(log_in ann 'known only to ann')
+    call $ann PATCH /runs/7/flags --json '{"flags": {"tracking": {"good": [{"first": 1, "last": 5}], "bad": [{"first": 3, "last": 3}]}}}'
+    call $ann POST /runs/7/sign-offs --json '{"subsystem": "tracking", "revision": 1}'
+    call $ann GET '/good-runs.csv?subsystems=tracking'
+
+The last call prints:
+
+    run,first_block,last_block,luminosity
+    7,1,2,2.750000
+    7,4,5,2.000000
+
+## Routes
+Every account may read runs, flags and lists, so an analyst is a member who is on no crew. Blocks are numbered from 1, and an interval includes both of its ends.
+
+| Route | Who | What it does |
+|-|-|-|
+| `POST /join`, `POST /login` | Anyone | Takes an invitation's `code` and a `password`. Takes a `name` and `password`, and returns a bearer `token` that lasts 24 hours |
+| `POST /logout`, `POST /password` | Members | Ends this sign-in. Takes `old_password` and `password`, ends every sign-in and returns a new token |
+| `POST /invitations`, `GET /accounts` | Coordinators | Takes a `name`, and returns a `code` to hand over. Lists the accounts |
+| `PUT /accounts/:id/role` | Coordinators | Sets `role` to `member`, `coordinator` or `admin` |
+| `POST /accounts/:id/disable`, `…/enable` | Coordinators | Shuts an account out, or lets it back in |
+| `POST /subsystems` | Coordinators | Adds a subsystem with this `name` |
+| `PUT`, `DELETE /subsystems/:name/crew/:id` | Coordinators | Puts a member on a crew, or takes them off it |
+| `PUT /runs/:number` | Coordinators | Records, extends or corrects a run. `blocks` has each block's delivered luminosity |
+| `GET /subsystems`, `/runs`, `/runs/:number` | Members | Shows the crews, the runs, or a run's blocks |
+| `PATCH /runs/:number/flags` | The crew | Marks intervals `good` or `bad` for one or more subsystems, all or nothing |
+| `GET /runs/:number/flags/:subsystem` | Members | Shows the good, bad, unmarked and unsigned blocks, and their `revision` |
+| `GET /subsystems/:name/unsigned` | Members | Shows what's left to sign at handover, in every run |
+| `POST /runs/:number/sign-offs` | The crew | Signs a `subsystem`'s unsigned flags, or gets 409 if they've changed since that `revision` |
+| `GET /runs/:number/sign-offs` | Members | Shows who signed which flags, and when |
+| `GET /good-runs`, `/good-runs.csv` | Members | The list for `subsystems=a,b`, with an optional `first_run` and `last_run`. The JSON has a luminosity for each interval, each run and the whole list |
+
+Accounts, runs, unsigned flags and sign-offs come in pages of up to 100. Pass a page's `next` as `after`. To retry a revision or a sign-off safely, send it with an `idempotency-key` header.
+
+Luminosity is an exact decimal with six places, in whichever one unit the experiment uses, and up to 1,000,000 for a block. There can be 100 subsystems, and 10,000 blocks in a run. A list of over 500,000 intervals, or with a total over about 9 trillion, gets 422, so ask for it in ranges of runs. A list is also stopped after 10 s of CPU time. One of 5,000 runs, with 2,000 blocks and 15 subsystems each, takes about 2 s.
+
+## What's checked
+**Proved,** given a run's flags and luminosities:
+- A block is in the run's intervals exactly when every required subsystem marked it good, and never when one marked it bad.
+- The intervals are sorted and disjoint, and no two touch.
+- The luminosity of each interval and of the run is the sum over its blocks, and a list's total is the sum over its runs.
+- A revision is accepted exactly when the run exists, the caller is on each crew and each interval is in the run. It then sets just the flags that it names, and otherwise changes nothing.
+- No change to a run removes a block, or touches the flags of a subsystem whose crew the caller isn't on.
+- A sign-off is accepted only at the revision that the signer gives, and covers exactly the flags that were unsigned. Any change to a subsystem's flags raises its revision.
+
+**Checked at run time:** the database refuses any update or delete of a sign-off, from this program or another.
+
+**Only tested:** finding the runs and flags for a list, writing it as JSON or CSV, signing in, finding a caller's crews, recording who signed, and that a revision is saved as one unit through races, retries and crashes. test/largest.py runs the largest run and list through two copies of the built server.
