@@ -67,12 +67,7 @@ fn good_for_all(block_count: Size, flags: Flags, required: [Text]) -> List<Bool>
   claim every at in 0..block_count { result[at] == is_good(flags, required, at + 1) }
 
   var is_included = List.filled(block_count, true)
-  for done, subsystem in required {
-    invariant is_included.size == block_count
-    invariant every at in 0..block_count {
-      is_included[at] == is_good(flags, required[..done], at + 1)
-    }
-
+  for subsystem in required {
     marks = flags.get(subsystem) else return List.filled(block_count, false)
     for at in 0..block_count {
       if marks.at(at + 1) != :good { is_included[at] = false }

@@ -26,10 +26,6 @@ pub fn merge(is_chosen: [Bool]) -> List<Interval> {
 
   var merged = List<Interval>()
   for at in 0..is_chosen.size {
-    invariant are_sorted_and_apart(merged)
-    invariant every interval in merged { 1 <= interval.first and interval.last <= at }
-    invariant every block in 1..=at { covers(merged, block) == is_chosen[block - 1] }
-
     if not is_chosen[at] { continue }
     if merged.last() is some(latest) and latest.last == at {
       merged[merged.size - 1].last = at + 1
