@@ -23,6 +23,10 @@ pub fn Marks.set(edit self, stretches: [Interval], mark: Mark) {
     @at(block) == if covers(stretches, block) { mark } else { (old self).at(block) }
   }
 
+  // The list only grows to hold a new mark, so it's unchanged if every block's mark is.
+  claim @by_block.size == (old @by_block).size
+    or (@by_block.size > (old @by_block).size and @at(@by_block.size) == mark)
+
   for stretch in stretches {
     @by_block.grow_to(stretch.last, :unmarked)
     for at in stretch.first - 1..stretch.last { @by_block[at] = mark }

@@ -23,6 +23,18 @@ pub spec fn Run.mark(self, subsystem: Text, block: Int) -> Mark {
   if @sheets.get(subsystem) is some(sheet) { sheet.marks.at(block) } else { :unmarked }
 }
 
+// A subsystem that has no sheet yet is shown as having an empty one.
+pub spec fn Run.sheet(self, subsystem: Text) -> Sheet { @sheets.get(subsystem) else Sheet {} }
+
+// The revision goes up by one if any flag has changed, and otherwise stays as it was.
+pub spec fn counts_change(before: Sheet, after: Sheet) -> Bool {
+  if every block: Int { after.marks.at(block) == before.marks.at(block) } {
+    after.revision == before.revision
+  } else {
+    after.revision == before.revision + 1
+  }
+}
+
 pub fn Run.block_count(self) -> Size { @blocks?.delivered.value.size else 0 }
 
 // Records the run, adds blocks to it, or corrects their luminosity.
@@ -85,6 +97,8 @@ fn Sheet.revise(edit self, verdicts: Verdicts) {
     @marks.at(block) == verdicts.applied_to((old @marks).at(block), block)
   }
 
+  claim counts_change(old self, self)
+
   var marks = copy @marks
   marks.set(verdicts.good, :good)
   marks.set(verdicts.bad, :bad)
@@ -117,6 +131,10 @@ pub fn Run.revise(edit self, crews: Set<Text>, revision: Revision) {
     }
   }
 
+  claim every subsystem: Text {
+    counts_change((old self).sheet(subsystem), @sheet(subsystem))
+  }
+
   if @blocks is none { fail error.not_found() }
   for subsystem, verdicts in revision {
     check_on_crew(crews, subsystem)
@@ -134,6 +152,8 @@ pub fn Run.revise(edit self, crews: Set<Text>, revision: Revision) {
         @mark(name, block) == done.applied_to((old self).mark(name, block), block)
       }
     }
+
+    invariant every name: Text { counts_change((old self).sheet(name), @sheet(name)) }
 
     @sheets.get_or_insert(subsystem, Sheet {}).revise(verdicts)
   }

@@ -11,7 +11,7 @@ import server/tables as sql_tables
 import ./access { Shifter }
 import ./luminosity { Delivered }
 import ./marks { Marks }
-import ./run { Revision, Run, RunNumber }
+import ./run { Revision, Run, RunNumber, counts_change }
 
 pub type Runs {}
 Runs is sql_tables.Shared { name = "run" }
@@ -118,6 +118,22 @@ fn keep_rules<T: Owned>(
       run.sheets.get(subsystem) is some(after)
         and (after.revision > before.revision
           or (after.revision == before.revision and after.marks == before.marks))
+    }
+  }
+
+  // That includes its first flags, and a change that leaves the flags alone keeps the revision.
+  claim every subsystem: Text {
+    if succeeds {
+      counts_change((old run).sheet(subsystem), run.sheet(subsystem))
+    }
+  }
+
+  // A block that's been marked never goes back to unmarked.
+  claim every subsystem: Text {
+    every block: Int {
+      if succeeds and run.mark(subsystem, block) == :unmarked {
+        (old run).mark(subsystem, block) == :unmarked
+      }
     }
   }
 
