@@ -7,6 +7,7 @@ import settings
 import system
 import server/config
 import server/db { Db }
+import server/db_group
 import server/http
 import server/members_sql
 import server/session
@@ -17,8 +18,14 @@ import ./database
 import ./flags
 import ./handover
 import ./lists
+import ./run_store
 import ./runs
 import ./subsystems
+
+// No route, including one that's added later, gets round the claims in run_store.stet.
+claim never uses db_group.update except [run_store.update]
+claim never uses run_store.update except [run_store.amend, run_store.sign_off]
+claim never uses run_store.add_record except [run_store.sign_off]
 
 fn add_routes(edit router: http.Router<Text>) {
   accounts.add_routes(edit router)

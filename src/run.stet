@@ -161,6 +161,24 @@ pub fn Run.revise(edit self, crews: Set<Text>, revision: Revision) {
 
 // ## Signing flags off
 
+// What a subsystem's sign-off records, oldest first, say of a block: the last that names it wins.
+pub spec fn latest_signed(records: [Marks], block: Int) -> Mark {
+  newest = records.last() else return :unmarked
+  if newest.at(block) != :unmarked { return newest.at(block) }
+  latest_signed(records[..records.size - 1], block)
+}
+
+// The sheet counts as signed just what these records say, and has a flag for each of those blocks.
+pub spec fn Sheet.agrees_with(self, records: [Marks]) -> Bool {
+  every block: Int {
+    @signed.at(block) == latest_signed(records, block)
+      and (@signed.at(block) == :unmarked or @marks.at(block) != :unmarked)
+  }
+}
+
+// That's true from the start. `Run.sign_off` and run_store's `keep_signed` claim that it stays so.
+pub proof fn nothing_starts_signed() { claim Sheet {}.agrees_with([]) }
+
 // Returns the flags that differ from what was last signed, with the other blocks unmarked.
 pub fn Sheet.unsigned(self) -> Marks {
   claim every block: Int {
@@ -191,6 +209,13 @@ pub fn Run.sign_off(edit self, crews: Set<Text>, subsystem: Text, seen: Int) -> 
 
   claim every other: Text {
     other == subsystem or @sheets.get(other) == (old @sheets).get(other)
+  }
+
+  claim @blocks == old @blocks
+  claim every records: List<Marks> {
+    if succeeds and (old self).sheet(subsystem).agrees_with(records) {
+      @sheet(subsystem).agrees_with(records + [result])
+    }
   }
 
   if @blocks is none { fail error.not_found() }

@@ -39,11 +39,46 @@ fn run_tables(edit run: Run, edit tables: db_group.Tables) {
 }
 
 pub fn record(edit tx: Tx, _: Staff<Text>, number: RunNumber, delivered: Delivered) {
-  update(edit tx, number, Set(), (run, _) => run.record(delivered))
+  amend(edit tx, number, Set(), (run, _) => run.record(delivered))
 }
 
 pub fn revise(edit tx: Tx, shifter: Shifter, number: RunNumber, revision: Revision) {
-  update(edit tx, number, shifter.crews, (run, crews) => run.revise(crews, revision))
+  amend(edit tx, number, shifter.crews, (run, crews) => run.revise(crews, revision))
+}
+
+// Makes any change to a run but a sign-off.
+fn amend(
+  edit tx: Tx,
+  number: RunNumber,
+  crews: Set<Text>,
+  change: pure fn(edit Run, Set<Text>) fails error.Error,
+) {
+  update(edit tx, number, crews, (run, allowed) => keep_signed(edit run, allowed, change))
+}
+
+// These claims are proved for each `change` that the program passes to `amend`.
+fn keep_signed(
+  edit run: Run,
+  crews: Set<Text>,
+  change: pure fn(edit Run, Set<Text>) fails error.Error,
+) {
+  // What was signed is left alone.
+  claim every subsystem: Text {
+    if succeeds {
+      run.sheet(subsystem).signed == (old run).sheet(subsystem).signed
+    }
+  }
+
+  // So the sign-off records still give just the flags that count as signed.
+  claim every subsystem: Text {
+    every records: List<Marks> {
+      if succeeds and (old run).sheet(subsystem).agrees_with(records) {
+        run.sheet(subsystem).agrees_with(records)
+      }
+    }
+  }
+
+  change(edit run, crews)
 }
 
 // `marks` has the flags that were signed.
@@ -66,11 +101,46 @@ pub fn sign_off(
   subsystem: Text,
   seen: Int,
 ) -> SignOff {
-  signed =
+  // Flags become signed together with one record, which has those flags and names the signer.
+  claim if succeeds { update.calls.size == 1 and add_record.calls.size == 1 }
+  claim if succeeds { add_record returned _ }
+  claim before add_record(_, record) {
+    record.run_number == number
+      and record.subsystem == subsystem
+      and record.revision == seen
+      and record.signer_id == signer.id
+      and record.signer_name == signer.name
+      and any update<Marks>(_, updated, _, _) returned signed {
+        updated == number and record.marks == signed
+      }
+  }
+
+  marks =
     update(edit tx, number, signer.crews, (run, crews) => run.sign_off(crews, subsystem, seen))
+  add_record(edit tx, NewSignOff {
+    run_number: number,
+    subsystem,
+    revision: seen,
+    marks,
+    signer_id: signer.id,
+    signer_name: signer.name,
+  })
+}
+
+data NewSignOff {
+  run_number: Int,
+  subsystem: Text,
+  revision: Int,
+  marks: Marks,
+  signer_id: Text,
+  signer_name: Text,
+}
+
+fn add_record(edit tx: Tx, record: NewSignOff) -> SignOff {
+  NewSignOff { run_number, subsystem, revision, marks, signer_id, signer_name } = record
   row.required(tx.execute_one<SignOff>("""
     insert into {SignOffs.rows()} (run_number, subsystem, revision, marks, signer_id, signer_name)
-    values ({number}, {subsystem}, {seen}, {signed}, {signer.id}, {signer.name}) returning *
+    values ({run_number}, {subsystem}, {revision}, {marks}, {signer_id}, {signer_name}) returning *
     """))
 }
 
