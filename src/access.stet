@@ -32,6 +32,8 @@ pub Shifter is verbs.Caller<Text> {
   checks = ["on a crew"]
 
   fn admit(take by: SignedIn<Text>, _given: (), edit tx: Tx) -> Shifter {
+    claim if succeeds { result.id == (old by).id }
+
     crews = tx.all<Text>("select subsystem from {crew_members()} where member_id = {by.id}")
     if crews.is_empty() {
       fail error.forbidden("You aren't on a crew.", code: "not_on_crew")

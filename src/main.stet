@@ -12,7 +12,7 @@ import server/http
 import server/members_sql
 import server/session
 import server/session_sql
-import ./access { Role }
+import ./access { Role, Shifter }
 import ./accounts
 import ./database
 import ./flags
@@ -26,6 +26,30 @@ import ./subsystems
 claim never uses db_group.update except [run_store.update]
 claim never uses run_store.update except [run_store.amend, run_store.sign_off]
 claim never uses run_store.add_record except [run_store.sign_off]
+
+// A change to a run acts for no crew, or for those that its caller was found on in that
+// transaction.
+claim before run_store.update(_, _, crews, _) inside db.change {
+  every subsystem in crews {
+    any Shifter.admit(_, _, _) returned found { found.crews.has(subsystem) }
+  }
+}
+
+// A sign-off names that same caller.
+claim before run_store.add_record(_, record) inside db.change {
+  any Shifter.admit(_, _, _) returned found {
+    record.signer_id == found.id and record.signer_name == found.name
+  }
+}
+
+// Apart from the libraries' own writes, such as to accounts, only these write to the database.
+claim never uses Db.write except [
+  run_store.update,
+  run_store.add_record,
+  subsystems.add,
+  subsystems.add_to_crew,
+  subsystems.remove_from_crew,
+]
 
 fn add_routes(edit router: http.Router<Text>) {
   accounts.add_routes(edit router)
