@@ -73,5 +73,26 @@ pub Migrations is db.Schema {
       "index_unsigned_sheets",
       "create index unsigned_sheets on flag_sheet (subsystem, run_number) where marks <> signed",
     ),
+    // A truncate doesn't count as a delete, so `sign_off_is_kept` doesn't see one.
+    db.step(
+      "sign_off_is_never_truncated",
+      """
+        create function refuse_truncate() returns trigger language plpgsql as $$
+          begin raise exception '% may not be truncated', tg_table_name; end $$;
+        create trigger sign_off_is_never_truncated before truncate on sign_off
+          execute function refuse_truncate()
+        """,
+    ),
+    // This isn't a foreign key, since a sign-off stays when its signer leaves the crew.
+    db_rules.on_insert(
+      "signer_is_on_crew",
+      "sign_off",
+      """
+        exists (
+          select 1 from crew_member join st_member on st_member.id = crew_member.member_id
+          where crew_member.subsystem = new.subsystem and crew_member.member_id = new.signer_id
+            and st_member.name = new.signer_name)
+        """,
+    ),
   ]
 }

@@ -83,7 +83,7 @@ test "whatever fails, a retry leaves one sign-off" {
   })
 }
 
-test "the database refuses to change or delete a sign-off, whoever asks" {
+test "the database refuses to change, delete or truncate a sign-off, whoever asks" {
   with_server(() => {
     ControlRoom { admin, ann, .. } = control_room()
     _ = ann.mark(7, "tracking", "good", [(1, 8)])
@@ -92,9 +92,55 @@ test "the database refuses to change or delete a sign-off, whoever asks" {
       expect db.execute("update sign_off set signer_name = 'bo' where id = 0") == 0
       expect db.execute("update sign_off set signer_name = 'bo'") fails error.Error { .. }
       expect db.execute("delete from sign_off") fails error.Error { .. }
+      expect db.execute("truncate sign_off") fails error.Error { .. }
+      expect db.execute("truncate run cascade") fails error.Error { .. }
     }
 
     expect admin.get("/runs/7/sign-offs").json_at("items.0") == signed.body
+  })
+}
+
+// Signs calo's flags in run 7 as another program would, without asking the server.
+fn sign_by_hand(signer_id: Str, signer_name: Str) {
+  with db.Pool = db.new_pool(), db.Db = test_db.of_scene() {
+    db.transaction(tx => {
+      tx.execute("update flag_sheet set signed = marks where subsystem = 'calo'")
+      tx.execute("""
+        insert into sign_off (run_number, subsystem, revision, marks, signer_id, signer_name)
+        values (7, 'calo', 1, 'gg', {signer_id}, {signer_name})
+        """)
+    })
+  }
+}
+
+test "the database takes a sign-off only from that crew, and keeps it when the signer leaves" {
+  with_server(() => {
+    ControlRoom { admin, ann, bo } = control_room()
+    _ = bo.mark(7, "calo", "good", [(1, 2)])
+    expect sign_by_hand(ann.id, "ann") fails error.Error { .. }
+    expect sign_by_hand(bo.id, "ann") fails error.Error { .. }
+    expect admin.get("/runs/7/sign-offs").int_at("items.size") == 0
+
+    sign_by_hand(bo.id, "bo")
+    expect admin.delete("/subsystems/calo/crew/{bo.id}").status() == 204
+    expect admin.get("/runs/7/sign-offs").text_at("items.0.signed_by.id") == bo.id
+  })
+}
+
+test "a sign-off that races with the signer's removal is made whole or refused" {
+  set_time_limit(5m)
+  with_server(() => {
+    ControlRoom { admin, bo, .. } = control_room()
+    _ = bo.mark(7, "calo", "good", [(1, 2)])
+    statuses = simulate(only: [], () => tasks.map_index(2, i => match i {
+      0 => bo.sign_off(7, "calo", 1).status()
+      else => admin.delete("/subsystems/calo/crew/{bo.id}").status()
+    }))
+
+    expect statuses is [201, 204] | [403, 204]
+    records = admin.get("/runs/7/sign-offs").int_at("items.size")
+    expect records == if statuses[0] == 201 { 1 } else { 0 }
+    expect admin.get("/runs/7/flags/calo").int_at("unsigned.good.size") == 1 - records
   })
 }
 
