@@ -94,5 +94,41 @@ pub Migrations is db.Schema {
             and st_member.name = new.signer_name)
         """,
     ),
+    // The next four keep a sheet's `signed` equal to what its sign-offs give, read in order. That's
+    // proved of this program's changes, and these cover its statements and other programs too.
+    db_rules.on_insert("sheet_starts_unsigned", "flag_sheet", "new.signed = ''"),
+    db_rules.on_update(
+      "new_flags_raise_revision",
+      "flag_sheet",
+      "new.revision > old.revision or (new.revision = old.revision and new.marks = old.marks)",
+    ),
+    // A record has to name just the blocks whose `signed` changes. The last rule checks its marks.
+    db_rules.on_update(
+      "signed_only_by_sign_off",
+      "flag_sheet",
+      """
+        new.signed = old.signed or new.signed = new.marks and exists (
+          select 1 from sign_off
+          where sign_off.run_number = new.run_number and sign_off.subsystem = new.subsystem
+            and sign_off.revision = new.revision and not exists (
+              select 1 from unnest(
+                string_to_array(old.signed, null),
+                string_to_array(new.signed, null),
+                string_to_array(sign_off.marks, null)) as block (was, becomes, recorded)
+              where (coalesce(block.recorded, '-') = '-')
+                <> (coalesce(block.was, '-') = coalesce(block.becomes, '-'))))
+        """,
+    ),
+    db_rules.on_insert(
+      "sign_off_matches_sheet",
+      "sign_off",
+      """
+        exists (
+          select 1 from flag_sheet
+          where flag_sheet.run_number = new.run_number and flag_sheet.subsystem = new.subsystem
+            and flag_sheet.revision = new.revision and flag_sheet.signed = flag_sheet.marks
+            and flag_sheet.signed like translate(new.marks, '-', '_'))
+        """,
+    ),
   ]
 }

@@ -100,14 +100,22 @@ test "the database refuses to change, delete or truncate a sign-off, whoever ask
   })
 }
 
-// Signs calo's flags in run 7 as another program would, without asking the server.
-fn sign_by_hand(signer_id: Str, signer_name: Str) {
+// A sign-off of calo's flags in run 7, as another program might make it. `signed` is for the sheet.
+data ByHand {
+  signer_id: Text,
+  signer_name: Text = "bo",
+  revision: Int = 1,
+  marks: Text = "gg",
+  signed: Text = "gg",
+}
+
+fn ByHand.save(self) {
   with db.Pool = db.new_pool(), db.Db = test_db.of_scene() {
     db.transaction(tx => {
-      tx.execute("update flag_sheet set signed = marks where subsystem = 'calo'")
+      tx.execute("update flag_sheet set signed = {@signed} where subsystem = 'calo'")
       tx.execute("""
         insert into sign_off (run_number, subsystem, revision, marks, signer_id, signer_name)
-        values (7, 'calo', 1, 'gg', {signer_id}, {signer_name})
+        values (7, 'calo', {@revision}, {@marks}, {@signer_id}, {@signer_name})
         """)
     })
   }
@@ -117,13 +125,58 @@ test "the database takes a sign-off only from that crew, and keeps it when the s
   with_server(() => {
     ControlRoom { admin, ann, bo } = control_room()
     _ = bo.mark(7, "calo", "good", [(1, 2)])
-    expect sign_by_hand(ann.id, "ann") fails error.Error { .. }
-    expect sign_by_hand(bo.id, "ann") fails error.Error { .. }
+    expect ByHand { signer_id: ann.id, signer_name: "ann" }.save() fails error.Error { .. }
+    expect ByHand { signer_id: bo.id, signer_name: "ann" }.save() fails error.Error { .. }
     expect admin.get("/runs/7/sign-offs").int_at("items.size") == 0
 
-    sign_by_hand(bo.id, "bo")
+    ByHand { signer_id: bo.id }.save()
     expect admin.delete("/subsystems/calo/crew/{bo.id}").status() == 204
     expect admin.get("/runs/7/sign-offs").text_at("items.0.signed_by.id") == bo.id
+  })
+}
+
+test "the database takes a sign-off only if it has just the flags that become signed" {
+  with_server(() => {
+    ControlRoom { admin, bo, .. } = control_room()
+    _ = bo.mark(7, "calo", "good", [(1, 2)])
+    _ = bo.sign_off(7, "calo", 1)
+    _ = bo.mark(7, "calo", "bad", [(2, 2), (4, 4)])
+
+    right = ByHand { signer_id: bo.id, revision: 2, marks: "-b-b", signed: "gb-b" }
+    for wrong in [
+      ByHand { ..right, marks: "-b--" },              // It leaves a flag out.
+      ByHand { ..right, marks: "gb-b" },              // It takes over one that was signed.
+      ByHand { ..right, marks: "-g-b" },              // It has another verdict.
+      ByHand { ..right, revision: 3 },                // Nobody has seen that revision.
+      ByHand { ..right, signed: "gg" },               // The flags stay unsigned.
+      ByHand { ..right, marks: "-b", signed: "gb" },  // It signs only some of them.
+    ] {
+      expect wrong.save() fails error.Error { .. }
+    }
+
+    right.save()
+    expect admin.get("/runs/7/sign-offs").int_at("items.size") == 2
+  })
+}
+
+test "the database lets no flag become signed or unsigned without a record or a revision" {
+  with_server(() => {
+    bo = control_room().bo
+    _ = bo.mark(7, "calo", "good", [(1, 2)])
+    _ = bo.sign_off(7, "calo", 1)
+    _ = bo.mark(7, "calo", "bad", [(2, 2)])
+    with db.Pool = db.new_pool(), db.Db = test_db.of_scene() {
+      expect db.execute("update flag_sheet set signed = marks") fails error.Error { .. }
+      expect db.execute("update flag_sheet set signed = ''") fails error.Error { .. }
+      expect db.execute("update flag_sheet set marks = 'bb'") fails error.Error { .. }
+      expect db.execute("update flag_sheet set revision = 1") fails error.Error { .. }
+      expect db.execute(
+        "insert into flag_sheet values (7, 'muon', 1, 'g', 'g')"
+      ) fails error.Error { .. }
+
+      expect db.execute("update flag_sheet set marks = 'bb', revision = 3") == 1
+      expect db.execute("insert into flag_sheet values (7, 'muon', 1, 'g', '')") == 1
+    }
   })
 }
 
