@@ -102,32 +102,43 @@ pub Migrations is db.Schema {
       "flag_sheet",
       "new.revision > old.revision or (new.revision = old.revision and new.marks = old.marks)",
     ),
-    // A record has to name just the blocks whose `signed` changes. The last rule checks its marks.
-    db_rules.on_update(
+    // These two are plain triggers, which only run for a sign-off. As db_rules they'd run for every
+    // revision too, and halve the rate at which one run can be revised.
+    db.step(
       "signed_only_by_sign_off",
-      "flag_sheet",
       """
-        new.signed = old.signed or new.signed = new.marks and exists (
-          select 1 from sign_off
-          where sign_off.run_number = new.run_number and sign_off.subsystem = new.subsystem
-            and sign_off.revision = new.revision and not exists (
-              select 1 from unnest(
-                string_to_array(old.signed, null),
-                string_to_array(new.signed, null),
-                string_to_array(sign_off.marks, null)) as block (was, becomes, recorded)
-              where (coalesce(block.recorded, '-') = '-')
-                <> (coalesce(block.was, '-') = coalesce(block.becomes, '-'))))
+        create function check_signed() returns trigger language plpgsql as $$ begin
+          -- A record has to name just the blocks whose `signed` changes.
+          if new.signed = new.marks and exists (
+            select 1 from sign_off
+            where (run_number, subsystem, revision) = (new.run_number, new.subsystem, new.revision)
+              and not exists (
+                select 1 from unnest(
+                  string_to_array(old.signed, null),
+                  string_to_array(new.signed, null),
+                  string_to_array(sign_off.marks, null)) as block (was, becomes, recorded)
+                where (coalesce(recorded, '-') = '-') <> (coalesce(was, '-') = coalesce(becomes, '-'))))
+          then return null; end if;
+          raise exception 'flags were signed without a sign-off that names them';
+        end $$;
+        create constraint trigger signed_only_by_sign_off after update on flag_sheet
+          deferrable initially deferred for each row when (new.signed <> old.signed)
+          execute function check_signed()
         """,
     ),
-    db_rules.on_insert(
+    db.step(
       "sign_off_matches_sheet",
-      "sign_off",
       """
-        exists (
-          select 1 from flag_sheet
-          where flag_sheet.run_number = new.run_number and flag_sheet.subsystem = new.subsystem
-            and flag_sheet.revision = new.revision and flag_sheet.signed = flag_sheet.marks
-            and flag_sheet.signed like translate(new.marks, '-', '_'))
+        create function check_sign_off() returns trigger language plpgsql as $$ begin
+          if exists (
+            select 1 from flag_sheet
+            where (run_number, subsystem, revision) = (new.run_number, new.subsystem, new.revision)
+              and signed = marks and signed like translate(new.marks, '-', '_'))
+          then return null; end if;
+          raise exception 'a sign-off differs from the flags that its sheet has as signed';
+        end $$;
+        create constraint trigger sign_off_matches_sheet after insert on sign_off
+          deferrable initially deferred for each row execute function check_sign_off()
         """,
     ),
   ]
