@@ -27,9 +27,21 @@ pub fn Marks.set(edit self, stretches: [Interval], mark: Mark) {
   claim @by_block.size == (old @by_block).size
     or (@by_block.size > (old @by_block).size and @at(@by_block.size) == mark)
 
-  for stretch in stretches {
+  // Each block is written once, however many stretches overlap on it.
+  in_order = stretches.sorted_by(stretch => stretch.first)
+  var done_to = 0
+  for i, stretch in in_order {
+    invariant done_to == 0 or any earlier in in_order[..i] { earlier.last == done_to }
+    invariant every block: Int {
+      @at(block) == if covers(in_order[..i], block) { mark } else { (old self).at(block) }
+    }
+
+    invariant @by_block.size == (old @by_block).size
+      or (@by_block.size > (old @by_block).size and @at(@by_block.size) == mark)
+
     @by_block.grow_to(stretch.last, :unmarked)
-    for at in stretch.first - 1..stretch.last { @by_block[at] = mark }
+    for at in max(stretch.first - 1, done_to)..stretch.last { @by_block[at] = mark }
+    done_to = max(done_to, stretch.last)
   }
 }
 
@@ -62,4 +74,11 @@ expect Marks.read("g?") is none
 
 test "marks read back as they were stored" (marks: Marks) {
   expect Marks.read(marks.text()) == marks
+}
+
+test "stretches may overlap, nest and come in any order" {
+  var marks = Marks { by_block: [:bad, :bad] }
+  pairs = [(9, 9), (3, 4), (2, 6), (5, 7), (3, 3)]
+  marks.set(pairs.map(((first, last)) => Interval { first, last }), :good)
+  expect marks.text() == "bgggggg-g"
 }
