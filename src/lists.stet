@@ -17,7 +17,8 @@ import ./run_store { StoredRun }
 import ./subsystems
 
 pub fn add_routes(edit router: http.Router<Text>) {
-  router.with(http.Options { time_limit: 60s }, group => {
+  // Writing out the largest list takes nearly all of the usual 250 ms, even on a fast machine.
+  router.with(http.Options { time_limit: 60s, cpu: 2s }, group => {
     group.read("GET /good-runs", show)
     group.read("GET /good-runs.csv", download)
   })
