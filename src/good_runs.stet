@@ -25,6 +25,19 @@ spec fn is_good(flags: Flags, required: [Text], block: Int) -> Bool {
   every subsystem in required { has_marked_good(flags, subsystem, block) }
 }
 
+// The luminosity of the run, and of each of its intervals, is the sum over the blocks in it.
+pub spec fn adds_up(good: GoodRun, delivered: Delivered) -> Bool {
+  good.luminosity.units
+      == range_list(0, delivered.size)
+        .sum(at => if covers(good.intervals, at + 1) { delivered[at].units } else { 0 })
+    and good.interval_luminosities.size == good.intervals.size
+    and every i, interval in good.intervals {
+      1 <= interval.first <= interval.last <= delivered.size
+        and good.interval_luminosities[i].units
+          == delivered[interval.first - 1..interval.last].sum(amount => amount.units)
+    }
+}
+
 // Returns one run's part of a list.
 pub fn good_run(run: Int, delivered: Delivered, flags: Flags, required: [Text]) -> GoodRun {
   claim result.run == run
@@ -34,14 +47,7 @@ pub fn good_run(run: Int, delivered: Delivered, flags: Flags, required: [Text]) 
   }
 
   claim are_sorted_and_apart(result.intervals)
-  claim result.luminosity.units
-    == range_list(0, delivered.size)
-      .sum(at => if covers(result.intervals, at + 1) { delivered[at].units } else { 0 })
-  claim result.interval_luminosities.size == result.intervals.size
-  claim every i, interval in result.intervals {
-    result.interval_luminosities[i].units
-      == delivered[interval.first - 1..interval.last].sum(amount => amount.units)
-  }
+  claim adds_up(result, delivered)
 
   // Nobody is given a block that one of their subsystems marked bad.
   claim every subsystem in required {
@@ -111,6 +117,13 @@ pub fn GoodRunList.add(edit self, take good: GoodRun) {
   claim if succeeds {
     @runs == if (old good).intervals.is_empty() { old @runs } else { old @runs + [old good] }
   }
+
+  claim fails
+    == (not (old good).intervals.is_empty()
+      and (old @runs.sum(part => part.intervals.size) + (old good).intervals.size > 500_000
+        or not (Int.min_value()
+          <= old @luminosity.units + (old good).luminosity.units
+          <= Int.max_value())))
 
   if good.intervals.is_empty() { return }
   total = @luminosity.checked_add(good.luminosity) else fail too_large()

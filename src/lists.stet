@@ -3,15 +3,14 @@
 import csv
 import error
 import json { Json }
-import sql { Row }
 import server/db { Tx }
 import server/http { SignedIn }
 import server/sheets
 import server/slots
 import server/verbs { Verbs }
-import ./good_runs { Flags, GoodRun, GoodRunList }
+import ./batch { Batch, StoredMarks }
+import ./good_runs { GoodRun, GoodRunList }
 import ./luminosity { Luminosity }
-import ./marks { Marks }
 import ./run { RunNumber }
 import ./run_store { StoredRun }
 import ./subsystems
@@ -93,6 +92,21 @@ const runs_per_batch = 16
 
 // `tx` sees the database at one moment, so a list has all of a revision or none of it.
 fn build(edit tx: Tx, study: Study, required: [Text]) -> GoodRunList {
+  // Each part of the list is right for a run that was read.
+  claim if succeeds {
+    every good in result.runs {
+      any read_batch returned batch { batch.gives(good, required) }
+    }
+  }
+
+  // Each run that was read is in the list, unless it has no good block.
+  claim if succeeds {
+    every read_batch returned batch { batch.is_in(result.runs, required) }
+  }
+
+  // It reads on until no run is left, so a list is never cut short.
+  claim if succeeds { last read_batch returned batch and batch.runs.is_empty() }
+
   first = study.first_run else 1
   last = study.last_run else Int.max_value()
   if first > last {
@@ -101,33 +115,31 @@ fn build(edit tx: Tx, study: Study, required: [Text]) -> GoodRunList {
 
   var list = GoodRunList.new(), after: Int = first - 1
   loop {
-    batch = tx.all<StoredRun>("""
-      select * from {run_store.runs()} where number > {after} and number <= {last}
-      order by number limit {runs_per_batch}
-      """)
-    after = batch.last()?.number else return list
-
-    flags = flags_by_run(edit tx, batch.map(stored => stored.number), required)
-    for stored in batch {
-      // If none of the subsystems has marked anything in a run, it has no good block.
-      of_run = flags.get(stored.number) else continue
-      list.add(good_runs.good_run(stored.number, stored.delivered.value, of_run, required))
+    invariant every good in list.runs {
+      any read_batch returned batch { batch.gives(good, required) }
     }
+
+    invariant every read_batch returned batch { batch.is_in(list.runs, required) }
+
+    batch = read_batch(edit tx, after, last, required)
+    after = batch.runs.last()?.number else return list
+    batch.add_to(edit list, required)
   }
 }
 
-data StoredMarks is Row { run_number: Int, subsystem: Text, marks: Marks }
+// Returns the next runs after the one numbered `after`, up to `last`.
+fn read_batch(edit tx: Tx, after: Int, last: Int, required: [Text]) -> Batch {
+  runs = tx.all<StoredRun>("""
+    select * from {run_store.runs()} where number > {after} and number <= {last}
+    order by number limit {runs_per_batch}
+    """)
+  if runs.is_empty() { return Batch { runs, sheets: [] } }
 
-fn flags_by_run(edit tx: Tx, numbers: [Int], required: [Text]) -> Map<Int, Flags> {
-  stored = tx.all<StoredMarks>("""
+  numbers = runs.map(stored => stored.number)
+  found = tx.all<StoredMarks>("""
     select run_number, subsystem, marks from {run_store.sheets()}
     where run_number = any({numbers}) and subsystem = any({required})
     """)
 
-  var flags = Map<Int, Flags>()
-  for StoredMarks { run_number, subsystem, marks } in take stored {
-    flags.get_or_insert(run_number, Map()).put(subsystem, marks)
-  }
-
-  flags
+  Batch { runs, sheets: found }
 }
