@@ -1,6 +1,6 @@
 // The routes that give analysts their good-run lists.
 
-import csv
+import csv { Csv }
 import error
 import json { Json }
 import server/db { Tx }
@@ -35,7 +35,26 @@ data IntervalView is Json { first: Int, last: Int, luminosity: Luminosity }
 data RunView is Json { run: Int, luminosity: Luminosity, intervals: List<IntervalView> }
 data ListView is Json { subsystems: List<Text>, luminosity: Luminosity, runs: List<RunView> }
 
+spec fn RunView.shows(self, good: GoodRun) -> Bool {
+  @run == good.run
+    and @luminosity == good.luminosity
+    and @intervals.size == good.intervals.size
+    and every i, shown in @intervals {
+      shown.first == good.intervals[i].first
+        and shown.last == good.intervals[i].last
+        and good.interval_luminosities.get(i) == shown.luminosity
+    }
+}
+
+spec fn ListView.shows(self, list: GoodRunList) -> Bool {
+  @luminosity == list.luminosity
+    and @runs.size == list.runs.size
+    and every i, shown in @runs { shown.shows(list.runs[i]) }
+}
+
 fn view_of(good: GoodRun) -> RunView {
+  claim result.shows(good)
+
   intervals = List.filled_by(good.intervals.size, i => IntervalView {
     first: good.intervals[i].first,
     last: good.intervals[i].last,
@@ -45,23 +64,73 @@ fn view_of(good: GoodRun) -> RunView {
   RunView { run: good.run, luminosity: good.luminosity, intervals }
 }
 
-fn show(_: SignedIn<Text>, study: Study) -> ListView {
+// Both formats are written from this.
+fn find_list(study: Study) -> ListView {
+  claim if succeeds {
+    any build_in_turn(asked) returned (required, list) {
+      asked == study and result.subsystems == required and result.shows(list)
+    }
+  }
+
   (required, list) = build_in_turn(study)
   ListView { subsystems: required, luminosity: list.luminosity, runs: list.runs.map(view_of) }
 }
 
-// There's no row for the total, so a job can take every row as an interval.
-fn download(_: SignedIn<Text>, study: Study) -> http.Response {
-  (_, list) = build_in_turn(study)
-  var sheet = csv.Writer.for_programs(',')
-  sheet.write_row(["run", "first_block", "last_block", "luminosity"])
-  for good in list.runs {
-    for IntervalView { first, last, luminosity } in view_of(good).intervals {
-      sheet.write_row(["{good.run}", "{first}", "{last}", luminosity.text()])
+fn show(_: SignedIn<Text>, study: Study) -> ListView {
+  claim if succeeds {
+    any find_list(asked) returned found { asked == study and result == found }
+  }
+
+  find_list(study)
+}
+
+// A row of the CSV. There's none for the total, so a job can take every row as an interval.
+data Line is Csv { run: Int, first_block: Int, last_block: Int, luminosity: Luminosity }
+
+spec fn lines_for(runs: [RunView]) -> [Line] {
+  runs.flat_map(good => good.intervals.map(interval => Line {
+    run: good.run,
+    first_block: interval.first,
+    last_block: interval.last,
+    luminosity: interval.luminosity,
+  }))
+}
+
+fn lines_of(runs: [RunView]) -> List<Line> {
+  claim result == lines_for(runs)
+
+  var lines = List<Line>()
+  for good in runs {
+    for IntervalView { first, last, luminosity } in good.intervals {
+      lines.push(Line { run: good.run, first_block: first, last_block: last, luminosity })
     }
   }
 
-  sheets.download("good-runs.csv", sheet)
+  lines
+}
+
+fn download(_: SignedIn<Text>, study: Study) -> http.Response {
+  claim before sheet_of(lines) {
+    any find_list(asked) returned found { asked == study and lines == lines_for(found.runs) }
+  }
+
+  sheets.download("good-runs.csv", sheet_of(lines_of(find_list(study).runs)))
+}
+
+fn sheet_of(lines: [Line]) -> csv.Writer {
+  // The library is given each line once, in order.
+  claim csv.Writer.write_record.calls.size == lines.size
+  claim before csv.Writer.write_record<Line>(_, line) {
+    lines.get(csv.Writer.write_record.calls.size) == line
+  }
+
+  var sheet = csv.Writer.for_programs(',')
+  sheet.write_header<Line>()
+  for line in lines {
+    sheet.write_record(line) catch _ { panic("a Line has only numbers") }
+  }
+
+  sheet
 }
 
 // A list holds a database connection while it's built. So only a few are built at once, or a batch
@@ -70,6 +139,15 @@ const max_lists_at_once = 4
 
 // Returns the subsystems that the study requires, and its list.
 fn build_in_turn(study: Study) -> (List<Text>, GoodRunList) {
+  // All of a list is read in one snapshot, so it shows the database at one moment.
+  claim db.snapshot.calls.size <= 1
+  claim never uses db.Db except [db.snapshot, Tx.all]
+  claim before build(_, asked, required) { asked == study and names_all(study, required) }
+
+  claim if succeeds {
+    any build(_, _, required) returned list { result.0 == required and identical(result.1, list) }
+  }
+
   slots.run_when_free("lists", () => max_lists_at_once, 30s, () => db.snapshot(tx => {
     required = required_by(edit tx, study)
     list = build(edit tx, study, required)
@@ -77,7 +155,14 @@ fn build_in_turn(study: Study) -> (List<Text>, GoodRunList) {
   })) else fail error.new(429, "Too many lists are being built. Try again soon.", code: "busy")
 }
 
+// `required` has just the subsystems that the study names.
+spec fn names_all(study: Study, required: [Text]) -> Bool {
+  every name: Text { required.has(name) == study.subsystems.parts(',').has(name) }
+}
+
 fn required_by(edit tx: Tx, study: Study) -> List<Text> {
+  claim if succeeds { names_all(study, result) }
+
   known = subsystems.names(edit tx)
   named = Set.of(study.subsystems.split(',').map(name => copy name))
   if not named.all(name => known.has(name)) {
@@ -102,6 +187,17 @@ fn build(edit tx: Tx, study: Study, required: [Text]) -> GoodRunList {
   // Each run that was read is in the list, unless it has no good block.
   claim if succeeds {
     every read_batch returned batch { batch.is_in(result.runs, required) }
+  }
+
+  // It starts at the study's first run, and asks each time for those after the last one it got.
+  claim before read_batch(_, from, to, asked) {
+    asked == required
+      and to == (study.last_run else Int.max_value())
+      and if read_batch never called {
+        from == (study.first_run else 1) - 1
+      } else {
+        last read_batch returned batch and batch.runs.last()?.number == from
+      }
   }
 
   // It reads on until no run is left, so a list is never cut short.
