@@ -5,7 +5,7 @@ import server/db { Tx }
 import server/http { SignedIn }
 import server/verbs { Verbs }
 import ./access { Shifter }
-import ./intervals { Interval }
+import ./intervals { Interval, covers }
 import ./run { Revision, RunNumber, Sheet, Verdicts }
 import ./run_store
 import ./subsystems
@@ -36,6 +36,19 @@ fn show(
   sheet = tx.one<Sheet>(
     "select * from {run_store.sheets()} where run_number = {number} and subsystem = {subsystem}"
   ) else Sheet {}
+
+  view_of(sheet, block_count)
+}
+
+fn view_of(sheet: Sheet, block_count: Size) -> SheetView {
+  // A signer is shown the flags that this revision stands for, and those that they would sign.
+  claim result.revision == sheet.revision
+  claim Verdicts { good: result.good, bad: result.bad }.shows(sheet.marks)
+  claim result.unsigned.shows(sheet.unsigned())
+  claim every block: Int {
+    covers(result.unmarked, block)
+      == (1 <= block <= block_count and sheet.marks.at(block) == :unmarked)
+  }
 
   is_unmarked = List.filled_by(block_count, at => sheet.marks.at(at + 1) == :unmarked)
   SheetView {

@@ -59,6 +59,9 @@ SignOffView is row_ids.Searchable {
 }
 
 fn view_of(stored: SignOff) -> SignOffView {
+  claim result.signed_by.id == stored.signer_id and result.signed_by.name == stored.signer_name
+  claim result.flags.shows(stored.marks)
+
   SignOffView {
     id: stored.id,
     run: stored.run_number,

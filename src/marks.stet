@@ -1,6 +1,6 @@
 // What one subsystem's crew has said about each block of a run.
 
-import ./intervals { Interval, covers }
+import ./intervals { Interval, are_sorted_and_apart, covers }
 
 pub table Mark | letter: Ascii {
   unmarked     | '-'
@@ -47,6 +47,11 @@ pub fn Marks.set(edit self, stretches: [Interval], mark: Mark) {
 
 // Returns the blocks that have this mark.
 pub fn Marks.intervals_of(self, wanted: Mark) -> List<Interval> {
+  claim are_sorted_and_apart(result)
+  claim every block: Int {
+    covers(result, block) == (1 <= block <= @by_block.size and @at(block) == wanted)
+  }
+
   intervals.merge(@by_block.map(mark => mark == wanted))
 }
 
@@ -54,12 +59,18 @@ pub fn Marks.intervals_of(self, wanted: Mark) -> List<Interval> {
 // subsystem's flags for a whole run.
 pub Marks is Shown, FromText {
   fn text(self) -> Text {
+    claim result.bytes == @by_block.map(mark => u8(mark.letter))
+
     var letters = ""
     for mark in @by_block { letters.push(mark.letter) }
     letters
   }
 
   fn read(text: Str) -> Marks? {
+    claim every marks: Marks {
+      if text.bytes == marks.by_block.map(mark => u8(mark.letter)) { result == marks }
+    }
+
     var by_block = List<Mark>()
     for letter in text.bytes {
       by_block.push(try Mark.all.first_where(mark => mark.letter == letter))
@@ -68,6 +79,8 @@ pub Marks is Shown, FromText {
     Marks { by_block }
   }
 }
+
+pub proof fn reads_back(marks: Marks) { claim Marks.read(marks.text()) == marks }
 
 expect Marks.read("g-b") == Marks { by_block: [:good, :unmarked, :bad] }
 expect Marks.read("g?") is none

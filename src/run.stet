@@ -35,7 +35,11 @@ pub spec fn counts_change(before: Sheet, after: Sheet) -> Bool {
   }
 }
 
-pub fn Run.block_count(self) -> Size { @blocks?.delivered.value.size else 0 }
+pub fn Run.block_count(self) -> Size {
+  claim result == if @blocks is some(blocks) { blocks.delivered.value.size } else { 0 }
+
+  @blocks?.delivered.value.size else 0
+}
 
 // Records the run, adds blocks to it, or corrects their luminosity.
 pub fn Run.record(edit self, delivered: Delivered) {
@@ -56,7 +60,17 @@ pub fn Run.record(edit self, delivered: Delivered) {
 // What a crew says of its subsystem. A block that's in both lists is bad.
 pub data Verdicts is Json { good: List<Interval> = [], bad: List<Interval> = [] }
 
+// `good` and `bad` have just the blocks with those marks.
+pub spec fn Verdicts.shows(self, marks: Marks) -> Bool {
+  every block: Int {
+    covers(@good, block) == (marks.at(block) == :good)
+      and covers(@bad, block) == (marks.at(block) == :bad)
+  }
+}
+
 pub fn Verdicts.of(marks: Marks) -> Verdicts {
+  claim result.shows(marks)
+
   Verdicts { good: marks.intervals_of(:good), bad: marks.intervals_of(:bad) }
 }
 
