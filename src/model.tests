@@ -1,0 +1,319 @@
+// The whole server against a slow, plain model of the spec, which shares no code with it.
+
+import json { Json }
+import server/db
+import server/scenarios { Reply, TestClient }
+import server/test_db
+import ./helpers { ControlRoom, Person, control_room, with_server }
+
+with scenarios
+
+// ## Steps
+
+// Other runs lie between these, so a list finds each in a batch of its own.
+table WhichRun | number: Int {
+  early        | 7
+  middle       | 30
+  late         | 50
+}
+
+type Subsystem = calo | tracking
+type Who = ann | bo
+type Block = Int where 1 <= it <= 6
+type BlockCount = Int where 4 <= it <= 6
+type Millionths = Int where 0 <= it <= 1_000_000_000
+
+// A run's blocks, which are the first `count` of these.
+data Amounts { count: BlockCount, all: [Millionths; 6] }
+
+data Verdict { subsystem: Subsystem, is_good: Bool, one_end: Block, other_end: Block }
+type Verdicts = List<Verdict> where 1 <= it.size <= 3
+
+type Step =
+  | record(WhichRun, Amounts)
+  | revise(Who, WhichRun, Verdicts)
+  | sign(Who, WhichRun, Subsystem)
+  | sign_stale(Who, WhichRun, Subsystem)
+  | join_or_leave(Who, Subsystem)
+
+// ## The model
+
+data Stretch is Json { first: Int, last: Int }
+data Stretches is Json { good: List<Stretch> = [], bad: List<Stretch> = [] }
+
+// Whether each block that has a flag is good.
+type Flags = Map<Int, Bool>
+
+data Record { signer: Who, subsystem: Subsystem, revision: Int, flags: Flags }
+
+data ModelRun {
+  amounts: List<Int> = [],
+  flags: [Flags; 2] = [Map(), Map()],
+  revisions: [Int; 2] = [0, 0],
+  records: List<Record> = [],
+}
+
+data Model { runs: List<ModelRun>, seats: Set<(Who, Subsystem)> }
+
+fn stretches_where(is_in: fn(Int) -> Bool) -> List<Stretch> {
+  var found = List<Stretch>()
+  for first in 1..=8 {
+    if not is_in(first) or is_in(first - 1) { continue }
+    var last = first
+    while is_in(last + 1) { last += 1 }
+    found.push(Stretch { first, last })
+  }
+
+  found
+}
+
+fn stretches_of(flags: Flags) -> Stretches {
+  Stretches {
+    good: stretches_where(block => flags.get(block) == true),
+    bad: stretches_where(block => flags.get(block) == false),
+  }
+}
+
+// A flag is signed if the latest record that names its block says the same.
+fn ModelRun.unsigned(self, subsystem: Subsystem) -> Flags {
+  var unsigned = copy @flags[Int(subsystem)]
+  unsigned.retain((block, is_good) => {
+    latest =
+      @records.last_where(record => record.subsystem == subsystem and record.flags.has(block))
+    latest?.flags.get(block) != is_good
+  })
+
+  unsigned
+}
+
+fn Verdict.stretch(self) -> Stretch {
+  Stretch { first: min(@one_end, @other_end), last: max(@one_end, @other_end) }
+}
+
+// Takes the step, and returns the status that the server should answer with.
+fn Model.apply(edit self, step: Step) -> Int {
+  match step {
+    :record(which, amounts) => {
+      edit run = @runs[Int(which)]
+      if amounts.count < run.amounts.size { return 409 }
+      run.amounts = amounts.all[..amounts.count].map(amount => Int(amount))
+      204
+    }
+    :revise(who, which, verdicts) => @revise(who, which, verdicts)
+    :sign(who, which, subsystem) => {
+      if not @seats.has((who, subsystem)) { return 403 }
+      edit run = @runs[Int(which)]
+      flags = run.unsigned(subsystem)
+      if flags.is_empty() { return 409 }
+      run.records.push(Record {
+        signer: who,
+        subsystem,
+        revision: run.revisions[Int(subsystem)],
+        flags,
+      })
+
+      201
+    }
+    :sign_stale(who, _, subsystem) => if @seats.has((who, subsystem)) { 409 } else { 403 }
+    :join_or_leave(who, subsystem) => {
+      if not @seats.swap_remove((who, subsystem)) { @seats.add((who, subsystem)) }
+      204
+    }
+  }
+}
+
+fn Model.revise(edit self, who: Who, which: WhichRun, verdicts: [Verdict]) -> Int {
+  // The server reports the first subsystem that's at fault.
+  for subsystem in Subsystem.all {
+    own = verdicts.filter(verdict => verdict.subsystem == subsystem)
+    if not own.is_empty() and not @seats.has((who, subsystem)) { return 403 }
+    if own.any(verdict => verdict.stretch().last > @runs[Int(which)].amounts.size) {
+      return if @seats.any(((member, _)) => member == who) { 400 } else { 403 }
+    }
+  }
+
+  edit run = @runs[Int(which)]
+  before = copy run.flags
+  for is_good in [true, false] {
+    for verdict in verdicts.filter(verdict => verdict.is_good == is_good) {
+      for block in verdict.stretch().first..=verdict.stretch().last {
+        run.flags[Int(verdict.subsystem)][block] = is_good
+      }
+    }
+  }
+
+  for at in 0..2 {
+    if run.flags[at] != before[at] { run.revisions[at] += 1 }
+  }
+
+  204
+}
+
+// ## The server beside it
+
+fn decimal(millionths: Int) -> Text {
+  "{millionths / 1_000_000}.{(millionths % 1_000_000).zero_pad(6)}"
+}
+
+fn ControlRoom.person(self, who: Who) -> Person {
+  if who == :ann { @ann } else { @bo }
+}
+
+fn ControlRoom.send(self, model: Model, step: Step) -> Reply {
+  match step {
+    :record(which, amounts) => @admin.put(
+      "/runs/{which.number}",
+      `{"blocks":[` + amounts.all[..amounts.count].map(amount => decimal(amount)).join(",") + "]}",
+    )
+    :revise(who, which, verdicts) => {
+      var flags = Map<Text, Stretches>()
+      for verdict in verdicts.sorted_by(verdict => Int(verdict.subsystem)) {
+        edit named = flags.get_or_insert(verdict.subsystem.name, Stretches {})
+        if verdict.is_good {
+          named.good.push(verdict.stretch())
+        } else {
+          named.bad.push(verdict.stretch())
+        }
+      }
+
+      @person(who).client
+        .patch("/runs/{which.number}/flags", json.object().put("flags", flags).finish())
+    }
+    :sign(who, which, subsystem) | :sign_stale(who, which, subsystem) => {
+      latest = model.runs[Int(which)].revisions[Int(subsystem)]
+      @person(who).sign_off(
+        which.number,
+        subsystem.name,
+        if step is :sign(_, _, _) { latest } else { latest - 1 },
+      )
+    }
+    :join_or_leave(who, subsystem) => {
+      method = if model.seats.has((who, subsystem)) { "DELETE" } else { "PUT" }
+      @admin.call(method, "/subsystems/{subsystem.name}/crew/{@person(who).id}", "")
+    }
+  }
+}
+
+// Compares every byte of a list, in both formats.
+fn Model.check_list(
+  self,
+  reader: TestClient,
+  required: [Subsystem],
+  first_run: Int,
+  last_run: Int,
+) {
+  var runs = List<Text>(), lines = "run,first_block,last_block,luminosity\r\n", total = 0
+  for which in WhichRun.all.filter(which => first_run <= which.number <= last_run) {
+    run = @runs[Int(which)]
+    var intervals = List<Text>(), of_run = 0
+    good =
+      stretches_where(block => required.all(needed => run.flags[Int(needed)].get(block) == true))
+    for Stretch { first, last } in good {
+      amount = run.amounts[first - 1..last].sum()
+      intervals.push("\{\"first\":{first},\"last\":{last},\"luminosity\":{decimal(amount)}}")
+      lines.add("{which.number},{first},{last},{decimal(amount)}\r\n")
+      of_run += amount
+    }
+
+    if good.is_empty() { continue }
+    total += of_run
+    runs.push(
+      "\{\"run\":{which.number},\"luminosity\":{decimal(of_run)},\"intervals\":[{intervals.join(",")}]}"
+    )
+  }
+
+  names = required.map(needed => needed.name).join(",")
+  query = "subsystems={names}&first_run={first_run}&last_run={last_run}"
+  list = reader.get("/good-runs?{query}")
+  expect list.json_at("runs") == "[{runs.join(",")}]"
+  expect list.json_at("luminosity") == decimal(total)
+  expect reader.get("/good-runs.csv?{query}").body == lines
+}
+
+fn Model.check_flags(self, reader: TestClient, subsystem: Subsystem) {
+  var left_to_sign = List<Text>()
+  for which in WhichRun.all {
+    run = @runs[Int(which)]
+    (flags, revision) = (run.flags[Int(subsystem)], run.revisions[Int(subsystem)])
+    unmarked = stretches_where(block => 1 <= block <= run.amounts.size and not flags.has(block))
+    unsigned = stretches_of(run.unsigned(subsystem))
+    expect reader.get("/runs/{which.number}/flags/{subsystem.name}").body
+      == json.object()
+        .put("revision", revision)
+        .put("good", stretches_of(flags).good)
+        .put("bad", stretches_of(flags).bad)
+        .put("unmarked", unmarked)
+        .put("unsigned", unsigned)
+        .finish()
+
+    if unsigned == Stretches {} { continue }
+    item = json.object().put("run", which.number).put("revision", revision).put("flags", unsigned)
+    left_to_sign.push(item.finish())
+  }
+
+  expect reader.get("/subsystems/{subsystem.name}/unsigned").json_at("items")
+    == "[{left_to_sign.join(",")}]"
+}
+
+fn Model.check_records(self, room: ControlRoom, which: WhichRun) {
+  shown = room.admin.get("/runs/{which.number}/sign-offs")
+  records = @runs[Int(which)].records
+  expect shown.int_at("items.size") == records.size
+  for i, record in records {
+    expect shown.text_at("items.{i}.signed_by.id") == room.person(record.signer).id
+    expect shown.text_at("items.{i}.signed_by.name") == record.signer.name
+    expect shown.text_at("items.{i}.subsystem") == record.subsystem.name
+    expect shown.int_at("items.{i}.revision") == record.revision
+    expect shown.json_at("items.{i}.flags") == json.encode(stretches_of(record.flags))
+  }
+}
+
+// These start each run with good blocks, some of them signed, so that most steps change something.
+fn opening_steps() -> List<Step> {
+  var steps = List<Step>()
+  for which in WhichRun.all {
+    steps.push(:record(which, Amounts { count: 5, all: [1, 20, 300, 4_000, 50_000, 0] }))
+    steps.push(:revise(:bo, which, [
+      Verdict { subsystem: :calo, is_good: true, one_end: 1, other_end: 4 },
+      Verdict { subsystem: :tracking, is_good: true, one_end: 2, other_end: 5 },
+    ]))
+    steps.push(:sign(:ann, which, :tracking))
+  }
+
+  steps
+}
+
+test "lists, flags and sign-offs agree with a plain model" (
+  steps: [Step; 20],
+  from: WhichRun,
+  to: WhichRun,
+) {
+  set_time_limit(5m)
+  with_server(() => {
+    room = control_room()
+
+    // Runs 7 to 51 start with one block, so that the opening steps can record theirs.
+    with db.Pool = db.new_pool(), db.Db = test_db.of_scene() {
+      _ = db.execute("update run set delivered = '[0]'")
+      _ = db.execute("insert into run select number, '[0]' from generate_series(8, 51) number")
+    }
+
+    var model = Model {
+      runs: List.filled(3, ModelRun {}),
+      seats: Set.of([(Who.ann, Subsystem.tracking), (:bo, :tracking), (:bo, :calo)]),
+    }
+
+    for step in opening_steps() + steps[..] {
+      status = room.send(model, step).status()
+      expect status == model.apply(step)
+    }
+
+    (first, last) = (min(from.number, to.number), max(from.number, to.number))
+    model.check_list(room.admin, [:calo, :tracking], 1, 100)
+    model.check_list(room.admin, [:calo], first, last)
+    model.check_list(room.admin, [:tracking], first + 1, 100)
+    model.check_list(room.admin, [:tracking], 1, last - 1)
+    for subsystem in Subsystem.all { model.check_flags(room.admin, subsystem) }
+    for which in WhichRun.all { model.check_records(room, which) }
+  })
+}
