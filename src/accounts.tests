@@ -1,4 +1,5 @@
-import server/scenarios { kill, start, wait }
+import server/scenarios { checkpoint, day, kill, move_clock, start, wait }
+import server/test_db
 import ./helpers { add_member, try_invite, signed_in, try_join, try_login, with_server }
 
 with scenarios
@@ -20,6 +21,55 @@ test "an invitation works once, and can't reopen an account" {
     expect try_join(code, "a thief's password").status() == 403
     expect try_invite(admin, "ann").status() == 409
     expect try_login("ann", "ann's password").text_at("has_joined") == "true"
+  })
+}
+
+test "an invitation ends after seven days" {
+  with_server(() => {
+    admin = signed_in("admin")
+    (anns, bos) =
+      (try_invite(admin, "ann").text_at("code"), try_invite(admin, "bo").text_at("code"))
+    move_clock(7 * day - 1m)
+    expect try_join(anns, "ann's password").status() == 200
+
+    move_clock(2m)
+    expect try_join(bos, "bo's password").status() == 403
+    expect try_login("bo", "bo's password").status() == 401
+    expect try_join(try_invite(signed_in("admin"), "bo").text_at("code"), "bo's password").status()
+      == 200
+  })
+}
+
+// Whoever took an account over could sign flags off in its owner's name.
+test "an invitation can't take over an account that's in use or disabled" {
+  with_server(() => {
+    admin = signed_in("admin")
+    (replaced, code) =
+      (try_invite(admin, "ann").text_at("code"), try_invite(admin, "ann").text_at("code"))
+    id = try_join(code, "ann's password").text_at("id")
+    expect try_join(replaced, "a thief's password").status() == 403
+    expect try_invite(admin, "Ann").status() == 409
+
+    expect admin.post("/accounts/{id}/disable", "").status() == 204
+    expect try_invite(admin, "ann").status() == 409
+    expect admin.post("/accounts/{id}/enable", "").status() == 204
+    expect try_login("ann", "ann's password").text_at("id") == id
+  })
+}
+
+test "a password or an invitation's code is never stored, logged or shown again" {
+  with_server(() => {
+    admin = signed_in("admin")
+    since = checkpoint()
+    code = try_invite(admin, "bo").text_at("code")
+    token = try_login("admin", "admin's password").text_at("token")
+    _ = add_member(admin, "ann")
+    (listing, rows) = (admin.get("/accounts"), test_db.read_rows())
+    expect rows.any(row => row.value.contains("ann"))
+    for secret in [code, token, "ann's password"] {
+      expect not listing.contains(secret) and not since.was_logged(secret)
+      expect not rows.any(row => row.key.contains(secret) or row.value.contains(secret))
+    }
   })
 }
 

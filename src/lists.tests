@@ -1,5 +1,7 @@
 import tasks
-import server/scenarios { anonymous }
+import server/db
+import server/scenarios { Reply, anonymous, set_peer, wait }
+import server/test_db
 import ./helpers { ControlRoom, add_member, control_room, stretches, with_server }
 
 with scenarios
@@ -119,5 +121,104 @@ test "many jobs that ask at once all get their list" {
     totals =
       tasks.map_index(20, _ => admin.get("/good-runs?subsystems=tracking").json_at("luminosity"))
     expect totals.all(total => total == "255.000000")
+  })
+}
+
+// ## Lists that take a while
+
+// Adds runs 8 to 800, and slows the database down until a list of them all takes about 40 s.
+fn with_slow_lists(scene: fn(ControlRoom)) {
+  with_server(() => {
+    room = control_room()
+    with db.Pool = db.new_pool(), db.Db = test_db.of_scene() {
+      _ = db.execute("insert into run select number, '[1,2]' from generate_series(8, 800) number")
+    }
+
+    for number in [7, 800] { _ = room.ann.mark(number, "tracking", "good", [(1, 1)]) }
+    set_peer("sql", :slow(350ms))
+    scene(room)
+  })
+}
+
+// Runs 7 and 800 are in the first and the last batch, and both are changed between those reads.
+test "a list of many runs shows the flags and luminosities of one moment" {
+  with_slow_lists(room => {
+    (analyst, ann, admin) = (room.admin.with_timeout(2m), room.ann, room.admin)
+    began = Clock.now()
+    bodies = tasks.map_index(3, i => {
+      if i > 0 {
+        path = if i == 1 { "/good-runs" } else { "/good-runs.csv" }
+        body = analyst.get("{path}?subsystems=tracking").body
+        expect Clock.now() - began > 35s
+        return body
+      }
+
+      wait(6s)
+      expect ann.mark(7, "tracking", "bad", [(1, 1)]).status() == 204
+      expect ann.mark(800, "tracking", "good", [(2, 2)]).status() == 204
+      expect admin.put("/runs/800", `{"blocks":[10,20]}`).status() == 204
+      expect Clock.now() - began < 30s
+      ""
+    })
+
+    part = `"luminosity":1.000000,"intervals":[{"first":1,"last":1,"luminosity":1.000000}]}`
+    expect bodies[1]
+      == `{"subsystems":["tracking"],"luminosity":2.000000,"runs":[{"run":7,`
+        + part
+        + `,{"run":800,`
+        + part
+        + "]}"
+    expect bodies[2].lines()[1..] == ["7,1,1,1.000000", "800,1,1,1.000000"]
+    expect analyst.get("/good-runs.csv?subsystems=tracking").body.lines()[1..]
+      == ["800,1,2,30.000000"]
+  })
+}
+
+data Timed { reply: Reply, took: Duration }
+
+fn timed(call: fn() -> Reply) -> Timed {
+  began = Clock.now()
+  reply = call()
+  Timed { reply, took: Clock.now() - began }
+}
+
+// Asks for more lists than the server has connections, in both formats, and flags a block
+// meanwhile. Returns the flag's reply, and then the lists'.
+fn rush(room: ControlRoom) -> (Timed, List<Timed>) {
+  replies = tasks.map_index(21, i => {
+    if i == 0 {
+      wait(10s)
+      return timed(() => room.ann.mark(7, "tracking", "good", [(2, 2)]))
+    }
+
+    path = if i % 2 == 0 { "/good-runs" } else { "/good-runs.csv" }
+    timed(() => room.admin.with_timeout(2m).get("{path}?subsystems=tracking"))
+  })
+
+  (replies[0], copy replies[1..])
+}
+
+test "a rush for lists doesn't keep a crew waiting" {
+  with_slow_lists(room => {
+    alone = timed(() => room.ann.mark(7, "tracking", "good", [(3, 3)]))
+    (flagged, _) = rush(room)
+    expect flagged.reply.status() == 204
+
+    // It may have to open a connection, but doesn't wait for a list to end.
+    expect flagged.took < alone.took + 3s
+  })
+}
+
+test "four lists are built at a time, and one that has waited 30 s gets 429" {
+  with_slow_lists(room => {
+    (_, lists) = rush(room)
+    expect lists.count(list => list.reply.status() == 200) == 4
+    for refused in lists.filter(list => list.reply.status() != 200) {
+      expect refused.reply.status() == 429 and refused.reply.text_at("code") == "busy"
+      expect 30s <= refused.took < 33s  // Finding who is calling takes the rest.
+    }
+
+    set_peer("sql", :ok)
+    expect room.admin.get("/good-runs?subsystems=tracking").status() == 200
   })
 }
