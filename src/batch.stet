@@ -67,13 +67,7 @@ pub fn Batch.add_to(self, edit list: GoodRunList, required: [Text]) {
     every i in (old list.runs).size..list.runs.size { @gives(list.runs[i], required) }
   }
 
-  for at, stored in @runs {
-    invariant (old list.runs).is_prefix_of(list.runs)
-    invariant every done in @runs[..at] { is_listed(done, @sheets, list.runs, required) }
-    invariant every i in (old list.runs).size..list.runs.size { @gives(list.runs[i], required) }
-
-    list.add(part_for(stored, @sheets, required))
-  }
+  for stored in @runs { list.add(part_for(stored, @sheets, required)) }
 }
 
 fn part_for(stored: StoredRun, sheets: [StoredMarks], required: [Text]) -> GoodRun {

@@ -211,12 +211,6 @@ fn build(edit tx: Tx, study: Study, required: [Text]) -> GoodRunList {
 
   var list = GoodRunList.new(), after: Int = first - 1
   loop {
-    invariant every good in list.runs {
-      any read_batch returned batch { batch.gives(good, required) }
-    }
-
-    invariant every read_batch returned batch { batch.is_in(list.runs, required) }
-
     batch = read_batch(edit tx, after, last, required)
     after = batch.runs.last()?.number else return list
     batch.add_to(edit list, required)

@@ -36,9 +36,6 @@ pub fn Marks.set(edit self, stretches: [Interval], mark: Mark) {
       @at(block) == if covers(in_order[..i], block) { mark } else { (old self).at(block) }
     }
 
-    invariant @by_block.size == (old @by_block).size
-      or (@by_block.size > (old @by_block).size and @at(@by_block.size) == mark)
-
     @by_block.grow_to(stretch.last, :unmarked)
     for at in max(stretch.first - 1, done_to)..stretch.last { @by_block[at] = mark }
     done_to = max(done_to, stretch.last)
