@@ -11,6 +11,8 @@
 4. A revision of a run is saved whole or not at all, and never loses another that's made at the same time.
 5. Only a subsystem's crew changes its flags or signs them off.
 6. A sign-off says who signed, covers just the flags that they saw, and never changes afterward.
+7. A flag counts as signed only through a sign-off. A subsystem's sign-offs in a run, read in order, give just what counts as signed.
+8. My list shows the flags and luminosities of one moment, however many runs it has.
 
 ## Other rules
 - If a revision has a block as both good and bad for one subsystem, it's bad. Between revisions, the later one wins.
@@ -24,4 +26,4 @@
 - Each server builds four lists at a time. A request that has waited 30 s for its turn gets 429.
 - A coordinator or the admin manages only accounts of a lower role, and can give roles up to their own. Neither may flag or sign without being on the crew.
 - Nobody can set another person's password, since they could then sign in that person's name. Someone who forgets theirs gets a new account.
-- An invitation's code works once, for seven days. Whoever holds it can use it, so put a person on a crew only once they've said that they're in.
+- An invitation's code works once, for seven days. Inviting someone again before they've joined ends their earlier code. Whoever holds a code can use it, so put a person on a crew only once they've said that they're in.

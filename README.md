@@ -57,14 +57,43 @@ Accounts, runs, unsigned flags and sign-offs come in pages of up to 100. Pass a 
 Luminosity is an exact decimal with six places, in whichever one unit the experiment uses, and up to 1,000,000 for a block. There can be 100 subsystems, and 10,000 blocks in a run. A list of over 500,000 intervals, or with a total over about 9 trillion, gets 422, so ask for it in ranges of runs. A list is also stopped after 10 s of CPU time. One of 5,000 runs, with 2,000 blocks and 15 subsystems each, takes about 2 s.
 
 ## What's checked
-**Proved,** given a run's flags and luminosities:
-- A block is in the run's intervals exactly when every required subsystem marked it good, and never when one marked it bad.
+### Proved
+**Lists,** from the rows that the database returns to the records that the JSON and CSV libraries are given:
+- A block is in a run's intervals exactly when every subsystem that was named marked it good, and never when one marked it bad.
 - The intervals are sorted and disjoint, and no two touch.
 - The luminosity of each interval and of the run is the sum over its blocks, and a list's total is the sum over its runs.
+- A list has every run that was read and has a good block, and no other. Reading starts at the first run that was asked for, goes on until none is left, and is all done in one snapshot.
+- The JSON's records show that list, and the CSV has one line for each of its intervals.
+
+These proofs take the rows as they come. That the SQL returns the right rows, so that each run appears once and in order, is only tested. So are reading the query string and writing the bytes of the reply.
+
+**Revisions and sign-offs,** on a run as it was loaded:
 - A revision is accepted exactly when the run exists, the caller is on each crew and each interval is in the run. It then sets just the flags that it names, and otherwise changes nothing.
-- No change to a run removes a block, or touches the flags of a subsystem whose crew the caller isn't on.
-- A sign-off is accepted only at the revision that the signer gives, and covers exactly the flags that were unsigned. Any change to a subsystem's flags raises its revision.
+- A sign-off is accepted exactly when the caller is on the crew, gives the current revision, and there's something to sign. It covers exactly the flags that were unsigned.
+- A subsystem's flags read back as they were stored. They're shown as they are, with their revision and with those that are unsigned.
 
-**Checked at run time:** the database refuses any update or delete of a sign-off, from this program or another.
+**Every change to a run,** including those of routes that are added later:
+- It removes no block, and takes none back to unmarked.
+- It leaves a subsystem's flags and what's signed of them alone, unless the caller was found on that crew in the same transaction.
+- A subsystem's revision goes up by one if any of its flags changes, even its first, and otherwise stays the same.
+- Only a sign-off changes what counts as signed, and it adds one record, which names the caller. If a subsystem's records, read in order, gave just the flags that count as signed, they still do. That's so for a new subsystem, which has neither.
 
-**Only tested:** finding the runs and flags for a list, writing it as JSON or CSV, signing in, finding a caller's crews, recording who signed, and that a revision is saved as one unit through races, retries and crashes. test/largest.py runs the largest run and list through two copies of the built server.
+These proofs stop at the SQL. Signing in, looking up a caller's name and crews, locking, loading and saving a run, and storing and listing the records are only tested.
+
+### Checked at run time
+The database refuses these, from this program or another:
+- An update, a delete or a `TRUNCATE` of sign-offs.
+- A sign-off whose signer isn't on that crew as it's made, or has another name.
+- A sign-off that isn't for the current revision, or has a flag that isn't then signed.
+- A change to what's signed without a sign-off that names just those blocks.
+- A change to flags that doesn't raise their revision.
+
+These are triggers, so the database's owner can still drop or disable them, or drop the table. They can't tell which member of a crew another program acts for.
+
+### Only tested
+- A plain model of the spec is compared with the whole server, after drawn corrections, revisions, sign-offs and changes of crew in three runs. That covers every interval and luminosity in both formats, ranges of runs, what's left to sign and who signed what.
+- A revision or a sign-off is saved as one unit through races, retries and crashes.
+- A list of many runs shows one moment, while their flags and luminosities are changed.
+- Four lists are built at a time, one that has waited 30 s gets 429, and a crew isn't kept waiting by them.
+- Who may call each route, and the rules for accounts, sign-ins and invitations. Passwords, tokens and codes aren't stored or logged as text.
+- test/largest.py runs the largest run and list through two copies of the built server.
