@@ -76,7 +76,7 @@ These proofs take the rows as they come. That the SQL returns the right rows, so
 - It removes no block, and takes none back to unmarked.
 - It leaves a subsystem's flags and what's signed of them alone, unless the caller was found on that crew in the same transaction.
 - A subsystem's revision goes up by one if any of its flags changes, even its first, and otherwise stays the same.
-- Only a sign-off changes what counts as signed, and it adds one record, which names the caller. If a subsystem's records, read in order, gave just the flags that count as signed, they still do. That's so for a new subsystem, which has neither.
+- Only a sign-off changes what counts as signed, and it adds one record, which names the caller. If a subsystem's records, read in order, gave just the flags that count as signed, they still do. They do at the start, when nothing is signed and there's no record.
 
 These proofs stop at the SQL. Signing in, looking up a caller's name and crews, locking, loading and saving a run, and storing and listing the records are only tested.
 

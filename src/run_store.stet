@@ -115,6 +115,13 @@ pub fn sign_off(
       }
   }
 
+  // Those flags are the ones that `Run.sign_off` signed, for this subsystem and revision.
+  claim before add_record(_, record) {
+    any Run.sign_off(_, _, asked, revision) returned signed {
+      asked == subsystem and revision == seen and record.marks == signed
+    }
+  }
+
   marks =
     update(edit tx, number, signer.crews, (run, crews) => run.sign_off(crews, subsystem, seen))
   add_record(edit tx, NewSignOff {
