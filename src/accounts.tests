@@ -57,6 +57,21 @@ test "an invitation can't take over an account that's in use or disabled" {
   })
 }
 
+test "a coordinator who has been shut out can't come back by an invitation that they kept" {
+  with_server(() => {
+    admin = signed_in("admin")
+    ann = add_member(admin, "ann")
+    expect admin.put("/accounts/{ann.id}/role", `{"role":"coordinator"}`).status() == 204
+    kept = try_invite(ann.client, "spare")
+    role = "/accounts/{kept.text_at("id")}/role"
+    expect ann.client.put(role, `{"role":"coordinator"}`).status() == 204
+
+    expect admin.post("/accounts/{ann.id}/disable", "").status() == 204
+    expect try_join(kept.text_at("code"), "ann's way back").status() == 403
+    expect try_login("spare", "ann's way back").status() == 401
+  })
+}
+
 test "a password or an invitation's code is never stored, logged or shown again" {
   with_server(() => {
     admin = signed_in("admin")
