@@ -1,0 +1,114 @@
+// Which codes still work, after their inviters' accounts have changed.
+
+import json
+import tasks
+import server/scenarios
+import ./helpers { Person, add_member, signed_in, try_invite, try_join, try_login, with_server }
+
+with scenarios
+
+type Inviter = ann | bo
+type Guest = cy | di | ed
+
+type Step =
+  | invite(Inviter, Guest)
+  | promote(Inviter)
+  | demote(Inviter)
+  | disable(Inviter)
+  | enable(Inviter)
+
+data Standing { is_coordinator: Bool = true, is_disabled: Bool = false }
+
+fn Standing.may_invite(self) -> Bool { @is_coordinator and not @is_disabled }
+
+data Code { text: Text, inviter: Inviter, guest: Guest, is_open: Bool = true }
+
+fn set_role(admin: scenarios.TestClient, id: Str, role: Str) {
+  body = json.object().put("role", role).finish()
+  expect admin.put("/accounts/{id}/role", body).status() == 204
+}
+
+fn add_coordinator(admin: scenarios.TestClient, name: Str) -> Person {
+  person = add_member(admin, name)
+  set_role(admin, person.id, "coordinator")
+  person
+}
+
+test "a code works exactly when it's the latest, and its inviter has been able to invite ever since" (
+  steps: [Step; 5],
+) {
+  set_time_limit(5m)
+  with_server(() => {
+    admin = signed_in("admin")
+    var people = Inviter.all.map(inviter => add_coordinator(admin, inviter.name))
+    var standings = [Standing {}, Standing {}], codes = List<Code>()
+    opening: List<Step> = [:invite(:ann, :cy), :invite(:bo, :di)]
+    for step in opening + steps[..] {
+      match step {
+        :invite(inviter, guest) => {
+          reply = try_invite(people[Int(inviter)].client, guest.name)
+          expect (reply.status() == 201) == standings[Int(inviter)].may_invite()
+          if reply.status() != 201 { continue }
+          for edit code in codes {
+            if code.guest == guest { code.is_open = false }
+          }
+
+          codes.push(Code { text: reply.text_at("code"), inviter, guest })
+        }
+        :promote(inviter) | :demote(inviter) => {
+          role = if step is :promote(_) { "coordinator" } else { "member" }
+          set_role(admin, people[Int(inviter)].id, role)
+          standings[Int(inviter)].is_coordinator = step is :promote(_)
+        }
+        :disable(inviter) => {
+          expect admin.post("/accounts/{people[Int(inviter)].id}/disable", "").status() == 204
+          standings[Int(inviter)].is_disabled = true
+        }
+        :enable(inviter) => {
+          expect admin.post("/accounts/{people[Int(inviter)].id}/enable", "").status() == 204
+          standings[Int(inviter)].is_disabled = false
+          people[Int(inviter)].client = signed_in(inviter.name)
+        }
+      }
+
+      for edit code in codes {
+        if not standings[Int(code.inviter)].may_invite() { code.is_open = false }
+      }
+    }
+
+    for code in codes {
+      expect try_join(code.text, "a guest's password").status()
+        == if code.is_open { 200 } else { 403 }
+    }
+
+    for guest in Guest.all {
+      has_joined = codes.any(code => code.guest == guest and code.is_open)
+      expect try_login(guest.name, "a guest's password").status()
+        == if has_joined { 200 } else { 401 }
+    }
+  })
+}
+
+test "an invitation that races with its inviter's dismissal is refused or ended" {
+  set_time_limit(5m)
+  is_demoted = each(true, false)
+  with_server(() => {
+    admin = signed_in("admin")
+    ann = add_coordinator(admin, "ann")
+    replies = simulate(only: [], () => tasks.map_index(2, i => {
+      if i == 0 { return try_invite(ann.client, "cy") }
+      if is_demoted {
+        return admin.put("/accounts/{ann.id}/role", `{"role":"member"}`)
+      }
+
+      admin.post("/accounts/{ann.id}/disable", "")
+    }))
+
+    expect replies[1].status() == 204
+    if replies[0].status() == 201 {
+      expect try_join(replies[0].text_at("code"), "cy's password").status() == 403
+    } else {
+      expect replies[0].status() == if is_demoted { 403 } else { 401 }
+    }
+  })
+}
