@@ -13,6 +13,7 @@
 6. A sign-off says who signed, covers just the flags that they saw, and never changes afterward.
 7. A flag counts as signed only through a sign-off. A subsystem's sign-offs in a run, read in order, give just what counts as signed.
 8. My list shows the flags and luminosities of one moment, however many runs it has.
+9. An invitation's code stops working for good when whoever made it is disabled or is no longer a coordinator. The person can be invited again.
 
 ## Other rules
 - If a revision has a block as both good and bad for one subsystem, it's bad. Between revisions, the later one wins.

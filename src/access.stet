@@ -66,3 +66,13 @@ pub fn subsystems_for_staff(_: Staff<Text>) -> sql.Writable<Subsystems, sql.Ever
 pub fn crew_members_for_staff(_: Staff<Text>) -> sql.Writable<CrewMembers, sql.Everyone> {
   CrewMembers.rows()
 }
+
+// No route shows these, and only coordinators change them.
+pub type Invitations {}
+Invitations is tables.Shared { name = "invitation" }
+
+pub fn invitations() -> sql.Rows<Invitations> { Invitations.rows().read_only() }
+
+pub fn invitations_for_staff(_: Staff<Text>) -> sql.Writable<Invitations, sql.Everyone> {
+  Invitations.rows()
+}

@@ -13,6 +13,7 @@ import server/password_reset
 import server/verbs { Verbs }
 import ./access { Role }
 import ./database { accounts }
+import ./invitations
 
 pub fn add_routes(edit router: http.Router<Text>) {
   // These hash a password, so they get a longer time limit. The library limits their rate.
@@ -41,7 +42,10 @@ pub fn add_admin() {
 data Joining is Json { code: Text, password: Password }
 
 fn join(_: Anyone<NoLimit>, request: Request, joining: Joining) -> Response {
-  password_reset.finish(request, joining.code, joining.password, accounts, respond_with_account)
+  password_reset.finish(request, joining.code, joining.password, accounts, (tx, member) => {
+    invitations.check_open(edit tx, member.id)
+    respond_with_account(edit tx, member)
+  })
 }
 
 fn log_in(_: Anyone<NoLimit>, request: Request) -> Response {
@@ -84,6 +88,7 @@ fn invite(staff: Staff<Text>, edit tx: Tx, invitation: Invitation) -> Response {
   code = auth.new_token()
   member =
     password_reset.invite_by_hand(edit tx, invitation.name, code, members.as_staff(staff), accounts)
+  invitations.record(edit tx, staff, member.id)
   http.json(201, json.encode(account_of(member))).with_token("code", code)
 }
 
@@ -97,11 +102,13 @@ data NewRole is Json { role: Role }
 
 fn set_role(staff: Staff<Text>, edit tx: Tx, id: Str, new: NewRole) {
   members.set_role(edit tx, id, new.role.rank, members.as_staff(staff), accounts)
+  if new.role.rank < Role.coordinator.rank { invitations.end_all_from(edit tx, staff, id) }
 }
 
 // An account is never removed, because its sign-offs name it.
 fn disable(staff: Staff<Text>, edit tx: Tx, id: Str) {
   members.disable(edit tx, id, members.as_staff(staff), accounts)
+  invitations.end_all_from(edit tx, staff, id)
 }
 
 fn enable(staff: Staff<Text>, edit tx: Tx, id: Str) {

@@ -141,5 +141,15 @@ pub Migrations is db.Schema {
           deferrable initially deferred for each row execute function check_sign_off()
         """,
     ),
+    // Who made each account's latest invitation. Its code is refused unless it has a row here.
+    db.step(
+      "create_invitation",
+      """
+        create table invitation (
+          member_id text primary key references st_member,
+          inviter_id text not null references st_member);
+        create index invitation_by_inviter on invitation (inviter_id)
+        """,
+    ),
   ]
 }

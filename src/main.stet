@@ -17,6 +17,7 @@ import ./accounts
 import ./database
 import ./flags
 import ./handover
+import ./invitations
 import ./lists
 import ./run_store
 import ./runs
@@ -44,6 +45,8 @@ claim before run_store.add_record(_, record) inside db.change {
 
 // Apart from the libraries' own writes, such as to accounts, only these write to the database.
 claim never uses Db.write except [
+  invitations.record,
+  invitations.end_all_from,
   run_store.update,
   run_store.add_record,
   subsystems.add,
