@@ -69,6 +69,10 @@ test "a mistake in a study is refused, and doesn't change the list" {
       "subsystems=tracking&subsystems=calo",
       "subsystems=calo&first_run=0",
       "subsystems=calo&first_run=8&last_run=7",
+      "subsystems=tracking&subsystem=calo",
+      "subsystems=tracking&calo",
+      "subsystems=calo&last-run=6",
+      "subsystems=calo&last_run=",
     ] {
       expect admin.get("/good-runs?{query}").status() == 400
       expect admin.get("/good-runs.csv?{query}").status() == 400
