@@ -80,6 +80,48 @@ test "a mistake in a study is refused, and doesn't change the list" {
   })
 }
 
+type FieldName = first_run | last_run | subsystems | other(Text)
+type FieldValue = run_8 | empty | left_out
+
+fn field_of(name: FieldName, value: FieldValue) -> Text {
+  spelled = match name {
+    :first_run => "first_run"
+    :last_run => "last_run"
+    :subsystems => "subsystems"
+    :other(text) => "x{text.percent_encode()}"
+  }
+
+  match value {
+    :run_8 => "{spelled}=8"
+    :empty => "{spelled}="
+    :left_out => spelled
+  }
+}
+
+test "no field of a study is ignored: it narrows the list, or the study is refused" (
+  name: FieldName,
+  value: FieldValue,
+  comes_first: Bool,
+) {
+  set_time_limit(5m)
+  with_server(() => {
+    ControlRoom { admin, ann, .. } = control_room()
+    for number in [8, 9] { _ = admin.put("/runs/{number}", `{"blocks":[1]}`) }
+    for number in [7, 8, 9] { _ = ann.mark(number, "tracking", "good", [(1, 1)]) }
+
+    field = field_of(name, value)
+    query = if comes_first { "{field}&subsystems=tracking" } else { "subsystems=tracking&{field}" }
+    (list, file) = (admin.get("/good-runs?{query}"), admin.get("/good-runs.csv?{query}"))
+    if name is :first_run | :last_run and value == :run_8 {
+      first = if name == :first_run { 8 } else { 7 }
+      expect list.int_at("runs.size") == 2 and list.int_at("runs.0.run") == first
+      expect file.body.lines()[1..] == ["{first},1,1,1.000000", "{first + 1},1,1,1.000000"]
+    } else {
+      expect list.status() == 400 and file.status() == 400
+    }
+  })
+}
+
 // Each revision makes one subsystem good as it makes the other bad, so only half of one would put a
 // block in the list.
 test "a list never has half of a revision" {
