@@ -23,7 +23,7 @@
 - Any member of a crew may sign its flags, whoever set them. Who set a flag isn't recorded.
 - A run can gain blocks, which start unmarked, but can't lose any. Correcting its luminosity leaves its flags and sign-offs alone.
 - Runs and subsystems are never deleted or renamed. Accounts are disabled and never deleted, since sign-offs name them.
-- A list has to name at least one subsystem, and an unknown name is refused. A run with no good block is left out.
+- A list has to name at least one subsystem, and an unknown name is refused. So is a query with an unknown or empty field, which would otherwise widen the list. A run with no good block is left out.
 - Each server builds four lists at a time. A request that has waited 30 s for its turn gets 429.
 - A coordinator or the admin manages only accounts of a lower role, and can give roles up to their own. Neither may flag or sign without being on the crew.
 - Nobody can set another person's password, since they could then sign in that person's name. Someone who forgets theirs gets a new account.

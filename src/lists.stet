@@ -3,6 +3,7 @@
 import csv { Csv }
 import error
 import json { Json }
+import url
 import server/db { Tx }
 import server/http { SignedIn }
 import server/sheets
@@ -23,12 +24,21 @@ pub fn add_routes(edit router: http.Router<Text>) {
   })
 }
 
-// The subsystems are one field, with commas, since a query's unknown fields are ignored. If each
-// had its own, a misspelled one would silently widen the list.
-data Study is http.Query {
-  subsystems: Text,
-  first_run: RunNumber? = none,
-  last_run: RunNumber? = none,
+// `subsystems` has commas between the names.
+data Study { subsystems: Text, first_run: RunNumber? = none, last_run: RunNumber? = none }
+Study is http.Query { null_is_none = false }  // An empty bound is refused.
+
+// The library ignores a query's unknown fields, so a misspelled one would silently widen the list.
+fn check_field_names(request: http.Request) {
+  (_, query) = request.target().cut('?')
+  for field in url.parse_query(query else "") {
+    if field.name is not "subsystems" | "first_run" | "last_run" {
+      fail error.bad_request(
+        "A study has only subsystems, first_run and last_run.",
+        code: "unknown_field",
+      )
+    }
+  }
 }
 
 data IntervalView is Json { first: Int, last: Int, luminosity: Luminosity }
@@ -65,23 +75,24 @@ fn view_of(good: GoodRun) -> RunView {
 }
 
 // Both formats are written from this.
-fn find_list(study: Study) -> ListView {
+fn find_list(request: http.Request, study: Study) -> ListView {
   claim if succeeds {
     any build_in_turn(asked) returned (required, list) {
       asked == study and result.subsystems == required and result.shows(list)
     }
   }
 
+  check_field_names(request)
   (required, list) = build_in_turn(study)
   ListView { subsystems: required, luminosity: list.luminosity, runs: list.runs.map(view_of) }
 }
 
-fn show(_: SignedIn<Text>, study: Study) -> ListView {
+fn show(_: SignedIn<Text>, request: http.Request, study: Study) -> ListView {
   claim if succeeds {
-    any find_list(asked) returned found { asked == study and result == found }
+    any find_list(_, asked) returned found { asked == study and result == found }
   }
 
-  find_list(study)
+  find_list(request, study)
 }
 
 // A row of the CSV. There's none for the total, so a job can take every row as an interval.
@@ -109,12 +120,12 @@ fn lines_of(runs: [RunView]) -> List<Line> {
   lines
 }
 
-fn download(_: SignedIn<Text>, study: Study) -> http.Response {
+fn download(_: SignedIn<Text>, request: http.Request, study: Study) -> http.Response {
   claim before sheet_of(lines) {
-    any find_list(asked) returned found { asked == study and lines == lines_for(found.runs) }
+    any find_list(_, asked) returned found { asked == study and lines == lines_for(found.runs) }
   }
 
-  sheets.download("good-runs.csv", sheet_of(lines_of(find_list(study).runs)))
+  sheets.download("good-runs.csv", sheet_of(lines_of(find_list(request, study).runs)))
 }
 
 fn sheet_of(lines: [Line]) -> csv.Writer {
