@@ -103,6 +103,16 @@ test "a sign-in outlasts a restart, and ends at logout or after a day" {
   })
 }
 
+test "a batch of jobs that each sign in doesn't end the account's other sign-ins" {
+  set_time_limit(5m)
+  with_server(() => {
+    terminal = signed_in("admin")
+    jobs = List.filled_by(100, _ => signed_in("admin"))
+    expect terminal.get("/runs").status() == 200
+    for job in jobs { expect job.get("/runs").status() == 200 }
+  })
+}
+
 test "a new password ends the sign-ins at other terminals" {
   with_server(() => {
     (here, there) = (signed_in("admin"), signed_in("admin"))
