@@ -26,5 +26,6 @@
 - A list has to name at least one subsystem, and an unknown name is refused. So is a query with an unknown or empty field, which would otherwise widen the list. A run with no good block is left out.
 - Each server builds four lists at a time. A request that has waited 30 s for its turn gets 429.
 - A coordinator or the admin manages only accounts of a lower role, and can give roles up to their own. Neither may flag or sign without being on the crew.
+- An account can have 10,000 sign-ins at once. One more ends the one that was used least recently.
 - Nobody can set another person's password, since they could then sign in that person's name. Someone who forgets theirs gets a new account.
 - An invitation's code works once, for seven days. Inviting someone again before they've joined ends their earlier code. Whoever holds a code can use it, so put a person on a crew only once they've said that they're in.

@@ -10,8 +10,9 @@ import server/members_sql
 import server/session_sql
 
 // A sign-in outlasts a shift and its handover, but not a terminal that's been left for a day.
+// Each job of an analyst's batch may sign in by itself, so an account can have a great many.
 pub const accounts: members_sql.Accounts = members_sql.Accounts {
-  options: members.Options { lifetime: 24h, idle_timeout: 24h },
+  options: members.Options { lifetime: 24h, idle_timeout: 24h, max_sessions_per_member: 10_000 },
 }
 
 pub type Migrations {}
