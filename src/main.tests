@@ -2,6 +2,7 @@
 
 import json
 import server/access_test { Customer }
+import server/db
 import server/scenarios
 import server/test_db
 import ./helpers {
@@ -106,9 +107,12 @@ test "whatever fails, a revision is saved whole or not at all, and a retry doesn
     body = `{"flags":{"tracking":` + all_good + `,"calo":` + all_good + "}}"
     reply = simulate(() => retrying.patch("/runs/7/flags", body))
 
-    saved = admin.get("/runs/7/flags/calo").int_at("revision")
-    expect admin.get("/runs/7/flags/tracking").int_at("revision") == saved
-    if reply.end is :status(204) { expect saved == 1 }
+    // The revision may still be running if its client was cut off, so read both sheets at once.
+    with db.Pool = db.new_pool(), db.Db = test_db.of_scene() {
+      saved = db.all<Int>("select revision from flag_sheet")
+      expect saved is [] | [1, 1]
+      if reply.end is :status(204) { expect saved == [1, 1] }
+    }
 
     expect retrying.patch("/runs/7/flags", body).status() == 204
     expect ann.mark(7, "tracking", "bad", [(8, 8)]).status() == 204
