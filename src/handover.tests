@@ -180,6 +180,21 @@ test "the database lets no flag become signed or unsigned without a record or a 
   })
 }
 
+test "an import that replaces a sheet can't have someone sign for flags that they didn't see" {
+  with_server(() => {
+    bo = control_room().bo
+    _ = bo.mark(7, "calo", "bad", [(1, 2)])
+    with db.Pool = db.new_pool(), db.Db = test_db.of_scene() {
+      expect db.transaction(tx => {
+        tx.execute("delete from flag_sheet")
+        tx.execute("insert into flag_sheet values (7, 'calo', 1, 'gg', '')")
+      }) fails error.Error { .. }
+    }
+
+    expect bo.sign_off(7, "calo", 1).json_at("flags.bad") == stretches([(1, 2)])
+  })
+}
+
 test "a sign-off that races with the signer's removal is made whole or refused" {
   set_time_limit(5m)
   with_server(() => {
