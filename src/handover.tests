@@ -195,6 +195,43 @@ test "an import that replaces a sheet can't have someone sign for flags that the
   })
 }
 
+// What another program might do to calo's sheet in run 7.
+type SheetWrite = overwrite | raise_revision | delete | truncate | move_to_run | move_to_subsystem
+
+fn SheetWrite.send(self, edit tx: db.Tx) {
+  match self {
+    :overwrite => tx.execute("""
+      insert into flag_sheet values (7, 'calo', 1, 'gg', '')
+      on conflict (run_number, subsystem) do update set marks = excluded.marks
+      """)
+    :raise_revision => tx.execute("update flag_sheet set revision = revision + 1")
+    :delete => tx.execute("delete from flag_sheet")
+    :truncate => tx.execute("truncate flag_sheet cascade")
+    :move_to_run => tx.execute("update flag_sheet set run_number = 8")
+    :move_to_subsystem => tx.execute("update flag_sheet set subsystem = 'muon'")
+  }
+}
+
+test "whatever another program writes, a revision stands for the same flags" (
+  writes: [SheetWrite; 3],
+) {
+  set_time_limit(5m)
+  with_server(() => {
+    ControlRoom { admin, bo, .. } = control_room()
+    _ = admin.put("/runs/8", `{"blocks":[1,1]}`)
+    _ = bo.mark(7, "calo", "bad", [(1, 2)])
+    seen = admin.get("/runs/7/flags/calo")
+    with db.Pool = db.new_pool(), db.Db = test_db.of_scene() {
+      db.transaction(tx => {
+        for write in writes { write.send(edit tx) }
+      }) catch _ {}
+    }
+
+    shown = admin.get("/runs/7/flags/calo")
+    expect shown.body == seen.body or shown.int_at("revision") > seen.int_at("revision")
+  })
+}
+
 test "a sign-off that races with the signer's removal is made whole or refused" {
   set_time_limit(5m)
   with_server(() => {
