@@ -86,7 +86,7 @@ The database refuses these, from this program or another:
 - A sign-off whose signer isn't on that crew as it's made, or has another name.
 - A sign-off that isn't for the current revision, or has a flag that isn't then signed.
 - A change to what's signed without a sign-off that names just those blocks.
-- A change to flags that doesn't raise their revision.
+- A change to flags that doesn't raise their revision, including deleting them or moving them to another run or subsystem.
 
 These are triggers, so the database's owner can still drop or disable them, or drop the table. They can't tell which member of a crew another program acts for.
 

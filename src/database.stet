@@ -152,5 +152,16 @@ pub Migrations is db.Schema {
         create index invitation_by_inviter on invitation (inviter_id)
         """,
     ),
+    // A sheet that was deleted or moved could come back with other flags and the same revision.
+    db.step(
+      "sheet_stays_in_place",
+      """
+        create function refuse_sheet_removal() returns trigger language plpgsql as $$
+          begin raise exception 'a sheet of flags may not be deleted or moved'; end $$;
+        create trigger sheet_stays_in_place
+          before delete or update of run_number, subsystem on flag_sheet
+          for each row execute function refuse_sheet_removal()
+        """,
+    ),
   ]
 }
