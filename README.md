@@ -65,7 +65,7 @@ Luminosity is an exact decimal with six places, in whichever one unit the experi
 - A list has every run that was read and has a good block, and no other. Reading starts at the first run that was asked for, goes on until none is left, and is all done in one snapshot.
 - The JSON's records show that list, and the CSV has one line for each of its intervals.
 
-These proofs take the rows as they come. That the SQL returns the right rows, so that each run appears once and in order, is only tested. So are reading the query string and writing the bytes of the reply.
+That a list has each run once, and in order, is checked on every call. These proofs take the rows as they come, and that the SQL returns the right ones is only tested. So are reading the query string and writing the bytes of the reply.
 
 **Revisions and sign-offs,** on a run as it was loaded:
 - A revision is accepted exactly when the run exists, the caller is on each crew and each interval is in the run. It then sets just the flags that it names, and otherwise changes nothing.

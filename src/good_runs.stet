@@ -110,10 +110,16 @@ pub type GoodRunList {
   claim @luminosity.units == @runs.sum(good => good.luminosity.units)
   claim @interval_count == @runs.sum(good => good.intervals.size)
 
+  // No run is counted twice.
+  claim every j in 0..@runs.size {
+    every i in 0..j { @runs[i].run < @runs[j].run }
+  }
+
 pub fn GoodRunList.new() -> GoodRunList { GoodRunList {} }
 
 // A list that would be too large is refused, and never cut short.
 pub fn GoodRunList.add(edit self, take good: GoodRun) {
+  require @runs.is_empty() or @runs[@runs.size - 1].run < good.run
   claim if succeeds {
     @runs == if (old good).intervals.is_empty() { old @runs } else { old @runs + [old good] }
   }

@@ -46,9 +46,9 @@ test "a list is refused once it has too many intervals, or a total that can't be
     ["calo"],
   )
   var long = GoodRunList.new()
-  for _ in 0..100 { long.add(striped) }
+  for run in 1..=100 { long.add(GoodRun { ..striped, run }) }
   expect long.luminosity == 0.5
-  expect long.add(striped) fails error.Error { status: 422, .. }
+  expect long.add(GoodRun { ..striped, run: 101 }) fails error.Error { status: 422, .. }
 
   bright = good_run(
     1,
@@ -57,6 +57,6 @@ test "a list is refused once it has too many intervals, or a total that can't be
     ["calo"],
   )
   var heavy = GoodRunList.new()
-  for _ in 0..922 { heavy.add(bright) }
-  expect heavy.add(bright) fails error.Error { status: 422, .. }
+  for run in 1..=922 { heavy.add(GoodRun { ..bright, run }) }
+  expect heavy.add(GoodRun { ..bright, run: 923 }) fails error.Error { status: 422, .. }
 }
