@@ -54,7 +54,7 @@ Every account may read runs, flags and lists, so an analyst is a member who is o
 
 Accounts, runs, unsigned flags and sign-offs come in pages of up to 100. Pass a page's `next` as `after`. To retry a revision or a sign-off safely, send it with an `idempotency-key` header.
 
-Luminosity is an exact decimal with six places, in whichever one unit the experiment uses, and up to 1,000,000 for a block. There can be 100 subsystems, and 10,000 blocks in a run. A list of over 500,000 intervals, or with a total over about 9 trillion, gets 422, so ask for it in ranges of runs. A list is also stopped after 10 s of CPU time. One of 5,000 runs, with 2,000 blocks and 15 subsystems each, takes about 2 s.
+Luminosity is an exact decimal with six places, in whichever one unit the experiment uses, and up to 1,000,000 for a block. There can be 100 subsystems, and 10,000 blocks in a run. A list of over 500,000 intervals, or with a total over about 9 trillion, gets 422, so ask for it in ranges of runs. One that isn't ready in 60 s, counting its wait for a turn, gets 504. A list of 5,000 runs, with 2,000 blocks and 15 subsystems each, takes about 2 s.
 
 ## What's checked
 ### Proved
@@ -94,6 +94,6 @@ These are triggers, so the database's owner can still drop or disable them, or d
 - A plain model of the spec is compared with the whole server, after drawn corrections, revisions, sign-offs and changes of crew in three runs. That covers every interval and luminosity in both formats, ranges of runs, what's left to sign and who signed what.
 - A revision or a sign-off is saved as one unit through races, retries and crashes.
 - A list of many runs shows one moment, while their flags and luminosities are changed.
-- Four lists are built at a time, one that has waited 30 s gets 429, and a crew isn't kept waiting by them.
+- Four lists are built at a time, one that has waited 30 s gets 429, one that takes 60 s gets 504, and a crew isn't kept waiting by them.
 - Who may call each route, and the rules for accounts, sign-ins and invitations. Passwords, tokens and codes aren't stored or logged as text.
 - test/largest.py runs the largest run and list through two copies of the built server.

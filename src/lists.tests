@@ -172,8 +172,8 @@ test "many jobs that ask at once all get their list" {
 
 // ## Lists that take a while
 
-// Adds runs 8 to 800, and slows the database down until a list of them all takes about 40 s.
-fn with_slow_lists(scene: fn(ControlRoom)) {
+// Adds runs 8 to 800, and slows the database down. By default, a list of them takes about 40 s.
+fn with_slow_lists(delay: Duration = 350ms, scene: fn(ControlRoom)) {
   with_server(() => {
     room = control_room()
     with db.Pool = db.new_pool(), db.Db = test_db.of_scene() {
@@ -181,7 +181,7 @@ fn with_slow_lists(scene: fn(ControlRoom)) {
     }
 
     for number in [7, 800] { _ = room.ann.mark(number, "tracking", "good", [(1, 1)]) }
-    set_peer("sql", :slow(350ms))
+    set_peer("sql", :slow(delay))
     scene(room)
   })
 }
@@ -217,6 +217,16 @@ test "a list of many runs shows the flags and luminosities of one moment" {
     expect bodies[2].lines()[1..] == ["7,1,1,1.000000", "800,1,1,1.000000"]
     expect analyst.get("/good-runs.csv?subsystems=tracking").body.lines()[1..]
       == ["800,1,2,30.000000"]
+  })
+}
+
+test "a list that takes over a minute is stopped, and never cut short" {
+  with_slow_lists(delay: 700ms, room => {
+    for path in ["/good-runs", "/good-runs.csv"] {
+      list = timed(() => room.admin.with_timeout(2m).get("{path}?subsystems=tracking"))
+      expect list.reply.status() == 504
+      expect 60s <= list.took < 66s  // Finding who is calling takes the rest.
+    }
   })
 }
 
