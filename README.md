@@ -54,7 +54,7 @@ Every account may read runs, flags and lists, so an analyst is a member who is o
 
 Accounts, runs, unsigned flags and sign-offs come in pages of up to 100. Pass a page's `next` as `after`. To retry a revision or a sign-off safely, send it with an `idempotency-key` header.
 
-Luminosity is an exact decimal with six places, in whichever one unit the experiment uses, and up to 1,000,000 for a block. There can be 100 subsystems, and 10,000 blocks in a run. A list of over 500,000 intervals, or with a total over about 9 trillion, gets 422, so ask for it in ranges of runs. One that isn't ready in 60 s, counting its wait for a turn, gets 504. A list of 5,000 runs, with 2,000 blocks and 15 subsystems each, takes about 2 s.
+Luminosity is an exact decimal with six places, in whichever one unit the experiment uses, and up to 1,000,000 for a block. There can be 100 subsystems, and 10,000 blocks in a run. A revision can be up to 1 MiB, which is about 35,000 intervals. A list of over 500,000 intervals, or with a total over about 9 trillion, gets 422, so ask for it in ranges of runs. One that isn't ready in 60 s, counting its wait for a turn, gets 504. A list of 5,000 runs, with 2,000 blocks and 15 subsystems each, takes about 2 s.
 
 ## What's checked
 ### Proved
@@ -70,7 +70,7 @@ That a list has each run once, and in order, is checked on every call. These pro
 **Revisions and sign-offs,** on a run as it was loaded:
 - A revision is accepted exactly when the run exists, the caller is on each crew and each interval is in the run. It then sets just the flags that it names, and otherwise changes nothing.
 - A sign-off is accepted exactly when the caller is on the crew, gives the current revision, and there's something to sign. It covers exactly the flags that were unsigned.
-- A subsystem's flags read back as they were stored. They're shown as they are, with their revision and with those that are unsigned.
+- A subsystem's flags read back as they were stored. For one run, they're shown as they are, with their revision and with those that are unsigned.
 
 **Every change to a run,** including those of routes that are added later:
 - It removes no block, and takes none back to unmarked.
@@ -78,7 +78,7 @@ That a list has each run once, and in order, is checked on every call. These pro
 - A subsystem's revision goes up by one if any of its flags changes, even its first, and otherwise stays the same.
 - Only a sign-off changes what counts as signed, and it adds one record, which names the caller. If a subsystem's records, read in order, gave just the flags that count as signed, they still do. They do at the start, when nothing is signed and there's no record.
 
-These proofs stop at the SQL. Signing in, looking up a caller's name and crews, locking, loading and saving a run, and storing and listing the records are only tested.
+These proofs stop at the SQL. Signing in, looking up a caller's name and crews, locking, loading and saving a run, storing and listing the records, and listing what's left to sign in every run are only tested.
 
 ### Checked at run time
 The database refuses these, from this program or another:
@@ -95,5 +95,5 @@ These are triggers, so the database's owner can still drop or disable them, or d
 - A revision or a sign-off is saved as one unit through races, retries and crashes.
 - A list of many runs shows one moment, while their flags and luminosities are changed.
 - Four lists are built at a time, one that has waited 30 s gets 429, one that takes 60 s gets 504, and a crew isn't kept waiting by them.
-- Who may call each route, and the rules for accounts, sign-ins and invitations. Passwords, tokens and codes aren't stored or logged as text.
+- Who may call each route, and the rules for accounts, sign-ins and invitations, including that a code ends when its inviter is disabled or demoted. Passwords, tokens and codes aren't stored or logged as text.
 - test/largest.py runs the largest run and list through two copies of the built server.
