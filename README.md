@@ -31,6 +31,21 @@ The last call prints:
     7,1,2,2.750000
     7,4,5,2.000000
 
+## When an admin leaves, or their password is lost or stolen
+No route can disable or demote an admin. Instead, start a copy of the server with their id in `REMOVE_ADMINS`, which takes one or more ids with commas between them, and no spaces. `GET /accounts` shows the ids, and so does `select id, name from st_member` if nobody can sign in.
+
+    REMOVE_ADMINS=$eve_id tmp/main
+    REMOVE_ADMINS=$eve_id,$admin_id ADMIN_NAME=fresh ADMIN_PASSWORD='choose another one' tmp/main
+
+Before it serves a request, each of those admins becomes a disabled member. Their sign-ins end on every copy, and so do the invitation codes that they made. Their sign-offs, flags and places on crews stay. If an item isn't an account's id, nobody is removed, and the server names the item and exits.
+
+- **They've left.** Remove them. A coordinator can later enable the account, which gives back its password, but no role, sign-in or code.
+- **Their password is lost.** Remove them, and invite the person again under another name.
+- **Their password is stolen.** Do the same, and never enable the old account, since the thief's password would work again. Accounts that the thief has joined with or promoted stay, so look through `GET /accounts`, remove any such admin and disable the rest. Check the crews, luminosities and flags too.
+- **No admin is left.** Set a new `ADMIN_NAME` and `ADMIN_PASSWORD`, in the same start or a later one. A name that's been used before brings nobody back.
+
+A listed account that isn't an admin is left alone, so the setting may stay. But take an id out before you make that account an admin again, or the next start removes them.
+
 ## Routes
 Every account may read runs, flags and lists, so an analyst is a member who is on no crew. Blocks are numbered from 1, and an interval includes both of its ends.
 

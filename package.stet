@@ -8,3 +8,7 @@ limits src/main.stet
   // Two files say which rows a statement can reach, and one of them makes every change to a run.
   only src/access, src/run_store may use server/tables
   only src/run_store may use server/db_group.update, db.unchecked
+
+  // Only what runs at startup acts without a caller's permission.
+  only src/admins may use members.allowed_by_app, src/access.invitations_at_startup
+  only src/main may use src/admins.stet

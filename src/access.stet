@@ -67,7 +67,7 @@ pub fn crew_members_for_staff(_: Staff<Text>) -> sql.Writable<CrewMembers, sql.E
   CrewMembers.rows()
 }
 
-// No route shows these, and only coordinators change them.
+// No route shows these. Only coordinators change them, and the removal of an admin.
 pub type Invitations {}
 Invitations is tables.Shared { name = "invitation" }
 
@@ -76,3 +76,6 @@ pub fn invitations() -> sql.Rows<Invitations> { Invitations.rows().read_only() }
 pub fn invitations_for_staff(_: Staff<Text>) -> sql.Writable<Invitations, sql.Everyone> {
   Invitations.rows()
 }
+
+// There's no caller to check, so package.stet keeps this to the module that removes admins.
+pub fn invitations_at_startup() -> sql.Writable<Invitations, sql.Everyone> { Invitations.rows() }

@@ -33,10 +33,6 @@ pub fn add_routes(edit router: http.Router<Text>) {
   router.change("POST /accounts/:id/enable", enable)
 }
 
-pub fn add_admin() {
-  members.add_admin_from_env("ADMIN_NAME", "ADMIN_PASSWORD", accounts, Role.admin.rank)
-}
-
 // ## A person's own account
 
 data Joining is Json { code: Text, password: Password }
@@ -102,13 +98,15 @@ data NewRole is Json { role: Role }
 
 fn set_role(staff: Staff<Text>, edit tx: Tx, id: Str, new: NewRole) {
   members.set_role(edit tx, id, new.role.rank, members.as_staff(staff), accounts)
-  if new.role.rank < Role.coordinator.rank { invitations.end_all_from(edit tx, staff, id) }
+  if new.role.rank < Role.coordinator.rank {
+    invitations.end_all_from(edit tx, access.invitations_for_staff(staff), id)
+  }
 }
 
 // An account is never removed, because its sign-offs name it.
 fn disable(staff: Staff<Text>, edit tx: Tx, id: Str) {
   members.disable(edit tx, id, members.as_staff(staff), accounts)
-  invitations.end_all_from(edit tx, staff, id)
+  invitations.end_all_from(edit tx, access.invitations_for_staff(staff), id)
 }
 
 fn enable(staff: Staff<Text>, edit tx: Tx, id: Str) {

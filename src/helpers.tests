@@ -38,6 +38,11 @@ pub fn add_member(admin: TestClient, name: Str) -> Person {
   Person { id, client: signed_in(name) }
 }
 
+pub fn set_role(admin: TestClient, id: Str, role: Str) {
+  body = json.object().put("role", role).finish()
+  expect admin.put("/accounts/{id}/role", body).status() == 204
+}
+
 pub fn add_subsystem(admin: TestClient, name: Str) -> Reply {
   admin.post("/subsystems", json.object().put("name", name).finish())
 }

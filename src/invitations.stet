@@ -2,9 +2,10 @@
 // right to invite. The library keeps the codes, and knows nothing of that.
 
 import error
+import sql
 import server/db { Tx }
 import server/http { Staff }
-import ./access
+import ./access { Invitations }
 
 pub fn record(edit tx: Tx, inviter: Staff<Text>, member_id: Str) {
   tx.execute("""
@@ -15,8 +16,8 @@ pub fn record(edit tx: Tx, inviter: Staff<Text>, member_id: Str) {
 }
 
 // They stay ended even if the inviter is let back in, since a thief may have made them.
-pub fn end_all_from(edit tx: Tx, staff: Staff<Text>, inviter_id: Str) {
-  tx.execute("delete from {access.invitations_for_staff(staff)} where inviter_id = {inviter_id}")
+pub fn end_all_from(edit tx: Tx, rows: sql.Writable<Invitations, sql.Everyone>, inviter_id: Str) {
+  tx.execute("delete from {rows} where inviter_id = {inviter_id}")
 }
 
 pub fn check_open(edit tx: Tx, member_id: Str) {

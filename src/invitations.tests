@@ -1,9 +1,10 @@
 // Which codes still work, after their inviters' accounts have changed.
 
-import json
 import tasks
 import server/scenarios
-import ./helpers { Person, add_member, signed_in, try_invite, try_join, try_login, with_server }
+import ./helpers {
+  Person, add_member, set_role, signed_in, try_invite, try_join, try_login, with_server,
+}
 
 with scenarios
 
@@ -22,11 +23,6 @@ data Standing { is_coordinator: Bool = true, is_disabled: Bool = false }
 fn Standing.may_invite(self) -> Bool { @is_coordinator and not @is_disabled }
 
 data Code { text: Text, inviter: Inviter, guest: Guest, is_open: Bool = true }
-
-fn set_role(admin: scenarios.TestClient, id: Str, role: Str) {
-  body = json.object().put("role", role).finish()
-  expect admin.put("/accounts/{id}/role", body).status() == 204
-}
 
 fn add_coordinator(admin: scenarios.TestClient, name: Str) -> Person {
   person = add_member(admin, name)

@@ -14,6 +14,7 @@ import server/session
 import server/session_sql
 import ./access { Role, Shifter }
 import ./accounts
+import ./admins
 import ./database
 import ./flags
 import ./handover
@@ -77,7 +78,10 @@ fn main() {
   // handler's checks and its writes take effect together.
   var opened = db.open_from_settings(db.all_serializable())
   opened.migrate<database.Migrations>()
-  with Db = opened { accounts.add_admin() }
+  with Db = opened {
+    admins.remove_listed()
+    admins.add_from_settings()
+  }
 
   cores.each(config.core_count(port), _ => {
     with Db = opened, session.Sessions = session_sql.in_db() {
