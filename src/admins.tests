@@ -1,6 +1,9 @@
 import json
+import net
+import tasks
 import server/scenarios {
-  TestClient, as_user, checkpoint, kill, run_command, start, start_command, becomes_true, anonymous,
+  Reply, TestClient, as_user, checkpoint, kill, main_host, run_command, start, start_command,
+  becomes_true, anonymous,
 }
 import ./helpers {
   Person, add_member, add_shifter, add_subsystem, set_role, signed_in, try_invite, try_join,
@@ -174,5 +177,102 @@ test "an empty setting removes nobody, and nor can a route" {
     }
 
     expect standings(lab.eve.client) == ["admin: admin", "eve: admin", "spare: admin"]
+  })
+}
+
+// ## Beside a copy that's running
+
+// Returns a client of the new copy, once it answers.
+fn start_copy(port: net.Port, removed: Str) -> TestClient {
+  main_host().start_service("PORT={port} REMOVE_ADMINS={removed}")
+  client = anonymous().with_port(port)
+  expect client.get("/healthz").status() == 200
+  client
+}
+
+test "once another copy answers, the admin that it removed is shut out of the first too" {
+  with_lab(lab => {
+    expect lab.eve.client.get("/runs").status() == 200
+    _ = start_copy(9001, lab.eve.id)
+    expect lab.eve.client.get("/runs").status() == 401
+    expect try_login("eve", "eve's password").status() == 403
+    expect try_join(lab.spare_code, "eve's way back").status() == 403
+  })
+}
+
+test "copies that start together with the same setting all serve" {
+  set_time_limit(5m)
+  with_lab(lab => {
+    orders = ["{lab.eve.id},{lab.spare_id}", "{lab.spare_id},{lab.eve.id}"]
+    since = checkpoint()
+    _ = simulate(
+      only: [],
+      () => tasks.map_index(2, i => start_copy(if i == 0 { 9001 } else { 9002 }, orders[i])),
+    )
+    expect since.exit_codes() == []
+    expect standings(lab.admin.client)
+      == ["admin: admin", "eve: disabled member", "spare: disabled member"]
+  })
+}
+
+type Escape = invite | log_in | change_password
+
+// Tries one way to keep a foothold again and again, and returns the replies before the refusal.
+fn Escape.repeat_until_refused(self, eve: Person) -> List<Reply> {
+  var replies = List<Reply>(), client = copy eve.client
+  loop {
+    reply = match self {
+      :invite => try_invite(client, "guest-{replies.size}")
+      :log_in => try_login("eve", "eve's password")
+      :change_password =>
+        client.post("/password", `{"old_password":"eve's password","password":"eve's password"}`)
+    }
+
+    if reply.status() >= 400 {
+      expect reply.status() is 401 | 403
+      return replies
+    }
+
+    if self == :change_password { client = as_user("eve").with_login(reply) }
+    replies.push(reply)
+  }
+}
+
+test "a code or a token that an admin gets while they're being removed ends too" {
+  set_time_limit(5m)
+  escape = each(Escape.all)
+  with_lab(lab => {
+    (_, replies) = simulate(
+      only: [],
+      () => tasks.all(
+        () => start_copy(9001, lab.eve.id),
+        () => escape.repeat_until_refused(lab.eve),
+      ),
+    )
+
+    expect lab.admin.client.post("/accounts/{lab.eve.id}/enable", "").status() == 204
+    for reply in replies {
+      if escape == :invite {
+        expect try_join(reply.text_at("code"), "eve's way back").status() == 403
+      } else {
+        expect as_user("eve").with_login(reply).get("/runs").status() == 401
+      }
+    }
+  })
+}
+
+test "whatever fails during the start, a server that's serving has removed them" {
+  set_time_limit(5m)
+  with_lab(lab => {
+    simulate(() => start(["REMOVE_ADMINS={lab.eve.id},{lab.spare_id}"]))
+    expect standings(lab.admin.client)
+      == ["admin: admin", "eve: disabled member", "spare: disabled member"]
+
+    for id in [lab.eve.id, lab.spare_id] {
+      expect lab.admin.client.post("/accounts/{id}/enable", "").status() == 204
+    }
+
+    expect lab.eve.client.get("/runs").status() == 401
+    expect try_join(lab.spare_code, "eve's way back").status() == 403
   })
 }
