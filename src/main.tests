@@ -3,7 +3,7 @@
 import json
 import server/access_test { Customer }
 import server/db
-import server/scenarios
+import server/scenarios { anonymous, set_peer, wait }
 import server/test_db
 import ./helpers {
   ControlRoom, Person, add_member, add_shifter, add_subsystem, control_room, signed_in, with_server,
@@ -118,5 +118,21 @@ test "whatever fails, a revision is saved whole or not at all, and a retry doesn
     expect ann.mark(7, "tracking", "bad", [(8, 8)]).status() == 204
     expect retrying.patch("/runs/7/flags", body).status() == 204
     expect admin.get("/good-runs?subsystems=calo,tracking").json_at("luminosity") == "127.000000"
+  })
+}
+
+// ## The health check
+
+test "the health check fails while the database is down, and passes again with no restart" {
+  with_server(() => {
+    expect anonymous().get("/healthz").status() == 200
+
+    set_peer("sql", :down)
+    wait(1s)
+    expect anonymous().with_timeout(3s).get("/healthz").status() == 503
+
+    set_peer("sql", :ok)
+    wait(1s)
+    expect anonymous().get("/healthz").status() == 200
   })
 }
