@@ -36,3 +36,4 @@ None.
 - An account can have 10,000 sign-ins at once. One more ends the one that was used least recently.
 - Once a person has joined, nobody else can set their password, since they could then sign in that person's name. Someone who forgets theirs gets a new account, under another name.
 - An invitation's code works once, for seven days. Inviting someone again before they've joined ends their earlier code. Whoever holds a code can use it, so put a person on a crew only once they've said that they're in.
+- The health check counts a database that doesn't answer in 2 s as lost. After a failover that leaves the old connections silent, the first few checks may still get 503.

@@ -51,6 +51,7 @@ Every account may read runs, flags and lists, so an analyst is a member who is o
 
 | Route | Who | What it does |
 |-|-|-|
+| `GET /healthz` | Anyone | Answers 200, or 503 while the database can't be reached or the server is shutting down |
 | `POST /join`, `POST /login` | Anyone | Takes an invitation's `code` and a `password`. Takes a `name` and `password`, and returns a bearer `token` that lasts 24 hours |
 | `POST /logout`, `POST /password` | Members | Ends this sign-in. Takes `old_password` and `password`, ends every sign-in and returns a new token |
 | `POST /invitations`, `GET /accounts` | Coordinators | Takes a `name`, and returns a `code` to hand over. Lists the accounts |
@@ -111,4 +112,5 @@ These are triggers, so the database's owner can still drop or disable them, or d
 - A list of many runs shows one moment, while their flags and luminosities are changed.
 - Four lists are built at a time, one that has waited 30 s gets 429, one that takes 60 s gets 504, and a crew isn't kept waiting by them.
 - Who may call each route, and the rules for accounts, sign-ins and invitations, including that a code ends when its inviter is disabled or demoted. Passwords, tokens and codes aren't stored or logged as text.
+- The health check gets 503 within 3 s while the database is down or hangs, and 200 once it's back.
 - test/largest.py runs the largest run and list through two copies of the built server.

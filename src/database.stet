@@ -1,5 +1,6 @@
 // The tables, and how accounts are kept in them.
 
+import tasks
 import server/db
 import server/db_group
 import server/db_rules
@@ -13,6 +14,12 @@ import server/session_sql
 // Each job of an analyst's batch may sign in by itself, so an account can have a great many.
 pub const accounts: members_sql.Accounts = members_sql.Accounts {
   options: members.Options { lifetime: 24h, idle_timeout: 24h, max_sessions_per_member: 10_000 },
+}
+
+// A database that hangs counts as lost too, so this waits far less than a request would.
+pub fn is_reachable() -> Bool {
+  _ = tasks.limit_waits(2s, () => db.one<Int>("select 1")) catch _ { return false }
+  true
 }
 
 pub type Migrations {}

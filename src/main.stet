@@ -62,7 +62,7 @@ fn add_routes(edit router: http.Router<Text>) {
   flags.add_routes(edit router)
   handover.add_routes(edit router)
   lists.add_routes(edit router)
-  router.health("/healthz", () => true)
+  router.health("/healthz", database.is_reachable)
 }
 
 fn main() {
