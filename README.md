@@ -96,6 +96,8 @@ That a list has each run once, and in order, is checked on every call. These pro
 
 These proofs stop at the SQL. Signing in, looking up a caller's name and crews, locking, loading and saving a run, storing and listing the records, and listing what's left to sign in every run are only tested.
 
+**Removing an admin** makes no write to the database but setting a role, disabling an account and ending invitations. Whom it removes, and what those three writes do, are only tested.
+
 ### Checked at run time
 The database refuses these, from this program or another:
 - An update, a delete or a `TRUNCATE` of sign-offs.
@@ -112,5 +114,6 @@ These are triggers, so the database's owner can still drop or disable them, or d
 - A list of many runs shows one moment, while their flags and luminosities are changed.
 - Four lists are built at a time, one that has waited 30 s gets 429, one that takes 60 s gets 504, and a crew isn't kept waiting by them.
 - Who may call each route, and the rules for accounts, sign-ins and invitations, including that a code ends when its inviter is disabled or demoted. Passwords, tokens and codes aren't stored or logged as text.
+- A removed admin's password, tokens and codes stop working, on every copy, through races and crashes. Enabling them gives back only the password. Their flags, sign-offs and the lists stay as they were.
 - The health check gets 503 within 3 s while the database is down or hangs, and 200 once it's back.
 - test/largest.py runs the largest run and list through two copies of the built server.

@@ -15,6 +15,9 @@ pub fn add_from_settings() {
 
 // Removes each admin who's listed in REMOVE_ADMINS, or nobody if an item isn't an account's id.
 pub fn remove_listed() {
+  // It writes to nothing but accounts and invitations, so no flag, sign-off or list changes.
+  claim never uses db.Db.write except [members.set_role, members.disable, invitations.end_all_from]
+
   // settings.list would drop an empty item, which may be an id that a script failed to fill in.
   listed = settings.text("REMOVE_ADMINS") else return
   if listed.is_empty() { return }
