@@ -116,4 +116,4 @@ These are triggers, so the database's owner can still drop or disable them, or d
 - Who may call each route, and the rules for accounts, sign-ins and invitations, including that a code ends when its inviter is disabled or demoted. Passwords, tokens and codes aren't stored or logged as text.
 - A removed admin's password, tokens and codes stop working, on every copy, through races and crashes. Enabling them gives back only the password. Their flags, sign-offs and the lists stay as they were.
 - The health check gets 503 within 3 s while the database is down or hangs, and 200 once it's back.
-- test/largest.py runs the largest run and list through two copies of the built server.
+- test/largest.py runs the largest run and list through two copies of the built server, and starts a third with the longest `REMOVE_ADMINS`.

@@ -22,7 +22,8 @@ pub fn remove_listed() {
   listed = settings.text("REMOVE_ADMINS") else return
   if listed.is_empty() { return }
 
-  found = listed.split(',').map(id => find_account(id))
+  ids = Set.of(listed.split(',').map(id => copy id))
+  found = ids.map(id => find_account(id))
   db.transaction(tx => {
     for account in found {
       if account.role == Role.admin.rank { remove(edit tx, account.id) }

@@ -33,8 +33,9 @@ def call(method, path, body=None, token=None, expected=(200, 201, 204), port=POR
 
 
 @contextlib.contextmanager
-def server(port):
+def server(port, removed=""):
     settings = {"PORT": str(port), "ADMIN_NAME": "admin", "ADMIN_PASSWORD": "admin's password"}
+    settings["REMOVE_ADMINS"] = removed
     process = subprocess.Popen([os.environ["PROGRAM"]], env=os.environ | settings)
     try:
         for _ in range(600):
@@ -125,8 +126,21 @@ def check_racing_crews(admin, ann):
     assert found["runs"][0]["intervals"] == [{"first": 1, "last": 200, "luminosity": 200}]
 
 
+def check_longest_removal(admin, ann):
+    admin_id = call("GET", "/accounts", token=admin)["items"][0]["id"]
+    before = call("GET", "/good-runs?subsystems=part-0", token=ann)
+
+    # Linux allows 128 KiB in one environment variable.
+    removed = ",".join([admin_id] * (131_000 // (len(admin_id) + 1)))
+    with timed("a start with the longest REMOVE_ADMINS"), server(PORTS[1] + 1, removed):
+        for port in PORTS:
+            call("GET", "/runs", token=admin, port=port, expected=[401])
+    assert call("GET", "/good-runs?subsystems=part-0", token=ann) == before
+
+
 with server(PORTS[0]), server(PORTS[1]):
     tokens = set_up()
     check_largest_run(*tokens)
     check_largest_list(*tokens)
     check_racing_crews(*tokens)
+    check_longest_removal(*tokens)
