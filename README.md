@@ -42,7 +42,7 @@ Before it serves a request, each of those admins becomes a disabled member. Thei
 - **They've left.** Remove them. A coordinator can later enable the account, which gives back its password, but no role, sign-in or code.
 - **Their password is lost.** Remove them, and invite the person again under another name.
 - **Their password is stolen.** Do the same, and never enable the old account, since the thief's password would work again. Accounts that the thief has joined with or promoted stay, so look through `GET /accounts`, remove any such admin and disable the rest. Check the crews, luminosities and flags too.
-- **No admin is left.** Set a new `ADMIN_NAME` and `ADMIN_PASSWORD`, in the same start or a later one. A name that's been used before brings nobody back.
+- **No admin is left.** Set a new `ADMIN_NAME` and `ADMIN_PASSWORD`, in the same start or a later one. A name that's been used before brings nobody back. If the name is taken or the password is too weak, the server still starts, so check that you can sign in.
 
 A listed account that isn't an admin is left alone, so the setting may stay. But take an id out before you make that account an admin again, or the next start removes them.
 

@@ -79,7 +79,7 @@ fn main() {
   var opened = db.open_from_settings(db.all_serializable())
   opened.migrate<database.Migrations>()
   with Db = opened {
-    admins.remove_listed()
+    admins.remove_listed()  // This comes first, so that a start that it refuses adds no admin.
     admins.add_from_settings()
   }
 
