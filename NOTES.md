@@ -15,6 +15,10 @@ None.
 9. An invitation's code stops working for good when whoever made it is disabled or is no longer a coordinator. The person can be invited again.
 10. Once the server has started with an admin's id in `REMOVE_ADMINS`, no password, token or invitation code of theirs works, until someone enables the account, and then only the password does.
 11. Removing an admin changes no flag, sign-off or list.
+12. A release gives the same record, blocks and luminosities for ever, whatever later happens to flags, runs or accounts.
+13. A release is the list of one moment, at which every block in its range was marked and signed for each of its subsystems.
+14. Taking `lost` from a release and adding `gained` gives exactly the blocks of today's list.
+15. A release is saved whole or not at all, no two have one name, and a refusal leaves its name free.
 
 ## Other rules
 - If a revision has a block as both good and bad for one subsystem, it's bad. Between revisions, the later one wins.
@@ -28,7 +32,11 @@ None.
 - A run can gain blocks, which start unmarked, but can't lose any. Correcting its luminosity leaves its flags and sign-offs alone.
 - Runs and subsystems are never deleted or renamed. Accounts are disabled and never deleted, since sign-offs name them.
 - A list has to name at least one subsystem, and an unknown name is refused. So is a query with an unknown or empty field, which would otherwise widen the list. A run with no good block is left out.
-- Each server builds four lists at a time. A request that has waited 30 s for its turn gets 429.
+- Each server builds four lists at a time, which includes publishing a release and reading its list or its changes. A request that has waited 30 s for its turn gets 429.
+- A release's moment is just before its `published_at`. Crews aren't held up while it's saved, so a flag that's revised in between shows in its changes.
+- Only recorded runs can be open, so a number in a release's range that nobody has recorded doesn't stop it. A run that's recorded later shows in its changes once it has a good block.
+- A list whose blocks all delivered 0 isn't empty, and can be published.
+- A release's changes get 422 while today's list is over a list's limits. Its own list can still be read.
 - A coordinator or the admin manages only accounts of a lower role, and can give roles up to their own. Neither may flag or sign without being on the crew.
 - Coordinators are trusted to say who is who. One can join under the name of someone who hasn't joined, or one that looks like it, and sign in that name. An account that has joined stays when its inviter is disabled or removed.
 - Only whoever starts the server can remove an admin, by `REMOVE_ADMINS`. Any admin can be removed, including the last, and becomes a disabled member who keeps their places on crews.
