@@ -3,7 +3,6 @@
 import csv { Csv }
 import error
 import json { Json }
-import url
 import server/db { Tx }
 import server/http { SignedIn }
 import server/sheets
@@ -12,9 +11,8 @@ import server/verbs { Verbs }
 import ./batch { Batch, StoredMarks }
 import ./good_runs { GoodRun, GoodRunList }
 import ./luminosity { Luminosity }
-import ./run { RunNumber }
 import ./run_store { StoredRun }
-import ./subsystems
+import ./study { Scope, Study, check_field_names }
 
 pub fn add_routes(edit router: http.Router<Text>) {
   // Writing out the largest list takes nearly all of the usual 250 ms, even on a fast machine.
@@ -22,23 +20,6 @@ pub fn add_routes(edit router: http.Router<Text>) {
     group.read("GET /good-runs", show)
     group.read("GET /good-runs.csv", download)
   })
-}
-
-// `subsystems` has commas between the names.
-data Study { subsystems: Text, first_run: RunNumber? = none, last_run: RunNumber? = none }
-Study is http.Query { null_is_none = false }  // An empty bound is refused.
-
-// The library ignores a query's unknown fields, so a misspelled one would silently widen the list.
-fn check_field_names(request: http.Request) {
-  (_, query) = request.target().cut('?')
-  for field in url.parse_query(query else "") {
-    if field.name is not "subsystems" | "first_run" | "last_run" {
-      fail error.bad_request(
-        "A study has only subsystems, first_run and last_run.",
-        code: "unknown_field",
-      )
-    }
-  }
 }
 
 data IntervalView is Json { first: Int, last: Int, luminosity: Luminosity }
@@ -82,7 +63,12 @@ fn find_list(request: http.Request, study: Study) -> ListView {
     }
   }
 
-  check_field_names(request)
+  check_field_names(
+    request,
+    ["subsystems", "first_run", "last_run"],
+    "A study has only subsystems, first_run and last_run.",
+  )
+
   (required, list) = build_in_turn(study)
   ListView { subsystems: required, luminosity: list.luminosity, runs: list.runs.map(view_of) }
 }
@@ -153,59 +139,42 @@ fn build_in_turn(study: Study) -> (List<Text>, GoodRunList) {
   // All of a list is read in one snapshot, so it shows the database at one moment.
   claim db.snapshot.calls.size <= 1
   claim never uses db.Db except [db.snapshot, Tx.all]
-  claim before build(_, asked, required) { asked == study and names_all(study, required) }
+  claim before build(_, scope) { scope.is_for(study) }
 
   claim if succeeds {
-    any build(_, _, required) returned list { result.0 == required and identical(result.1, list) }
+    any build(_, scope) returned list { result.0 == scope.subsystems and identical(result.1, list) }
   }
 
   slots.run_when_free("lists", () => max_lists_at_once, 30s, () => db.snapshot(tx => {
-    required = required_by(edit tx, study)
-    list = build(edit tx, study, required)
-    (required, list)
+    scope = study.scope(edit tx)
+    list = build(edit tx, scope)
+    (scope.subsystems, list)
   })) else fail error.new(429, "Too many lists are being built. Try again soon.", code: "busy")
-}
-
-// `required` has just the subsystems that the study names.
-spec fn names_all(study: Study, required: [Text]) -> Bool {
-  every name: Text { required.has(name) == study.subsystems.parts(',').has(name) }
-}
-
-fn required_by(edit tx: Tx, study: Study) -> List<Text> {
-  claim if succeeds { names_all(study, result) }
-
-  known = subsystems.names(edit tx)
-  named = Set.of(study.subsystems.split(',').map(name => copy name))
-  if not named.all(name => known.has(name)) {
-    fail error.bad_request("Name one or more subsystems that exist.", code: "unknown_subsystem")
-  }
-
-  named.keys().sorted()
 }
 
 // Few enough that the largest runs can be worked out without holding up other requests.
 const runs_per_batch = 16
 
 // `tx` sees the database at one moment, so a list has all of a revision or none of it.
-fn build(edit tx: Tx, study: Study, required: [Text]) -> GoodRunList {
+fn build(edit tx: Tx, scope: Scope) -> GoodRunList {
   // Each part of the list is right for a run that was read.
   claim if succeeds {
     every good in result.runs {
-      any read_batch returned batch { batch.gives(good, required) }
+      any read_batch returned batch { batch.gives(good, scope.subsystems) }
     }
   }
 
   // Each run that was read is in the list, unless it has no good block.
   claim if succeeds {
-    every read_batch returned batch { batch.is_in(result.runs, required) }
+    every read_batch returned batch { batch.is_in(result.runs, scope.subsystems) }
   }
 
   // It starts at the study's first run, and asks each time for those after the last one it got.
   claim before read_batch(_, from, to, asked) {
-    asked == required
-      and to == (study.last_run else Int.max_value())
+    asked == scope.subsystems
+      and to == scope.last_run
       and if read_batch never called {
-        from == (study.first_run else 1) - 1
+        from == scope.first_run - 1
       } else {
         last read_batch returned batch and batch.runs.last()?.number == from
       }
@@ -214,17 +183,11 @@ fn build(edit tx: Tx, study: Study, required: [Text]) -> GoodRunList {
   // It reads on until no run is left, so a list is never cut short.
   claim if succeeds { last read_batch returned batch and batch.runs.is_empty() }
 
-  first = study.first_run else 1
-  last = study.last_run else Int.max_value()
-  if first > last {
-    fail error.bad_request("first_run is after last_run.", code: "bad_range")
-  }
-
-  var list = GoodRunList.new(), after: Int = first - 1
+  var list = GoodRunList.new(), after: Int = scope.first_run - 1
   loop {
-    batch = read_batch(edit tx, after, last, required)
+    batch = read_batch(edit tx, after, scope.last_run, scope.subsystems)
     after = batch.runs.last()?.number else return list
-    batch.add_to(edit list, required)
+    batch.add_to(edit list, scope.subsystems)
   }
 }
 
