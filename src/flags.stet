@@ -17,7 +17,7 @@ pub fn add_routes(edit router: http.Router<Text>) {
   })
 }
 
-data SheetView is Json {
+pub data SheetView is Json {
   revision: Int,
   good: List<Interval>,
   bad: List<Interval>,
@@ -40,7 +40,7 @@ fn show(
   view_of(sheet, block_count)
 }
 
-fn view_of(sheet: Sheet, block_count: Size) -> SheetView {
+pub fn view_of(sheet: Sheet, block_count: Size) -> SheetView {
   // A signer is shown the flags that this revision stands for, and those that they would sign.
   claim result.revision == sheet.revision
   claim Verdicts { good: result.good, bad: result.bad }.shows(sheet.marks)

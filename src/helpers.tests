@@ -88,3 +88,30 @@ pub fn Person.sign_off(self, run: Int, subsystem: Str, revision: Int) -> Reply {
   body = json.object().put("subsystem", subsystem).put("revision", revision)
   @client.post("/runs/{run}/sign-offs", body.finish())
 }
+
+// Signs the subsystem's flags as they now are.
+pub fn Person.sign_latest(self, run: Int, subsystem: Str) {
+  revision = @client.get("/runs/{run}/flags/{subsystem}").int_at("revision")
+  expect @sign_off(run, subsystem, revision).status() == 201
+}
+
+// Ann is on the crews of tracking and calo.
+pub data Winter { admin: TestClient, ann: Person }
+
+// Calo has yet to mark the last block of run 7, or any of run 8. Tracking has yet to sign run 8.
+// Nobody has touched run 9.
+pub fn unfinished_winter() -> Winter {
+  admin = signed_in("admin")
+  for name in ["tracking", "calo"] { expect add_subsystem(admin, name).status() == 201 }
+  ann = add_shifter(admin, "ann", ["tracking", "calo"])
+  expect admin.put("/runs/7", `{"blocks":[1.5,1.25,1.2,1.1,0.9]}`).status() == 204
+  expect admin.put("/runs/8", `{"blocks":[2,3]}`).status() == 204
+  expect admin.put("/runs/9", `{"blocks":[1]}`).status() == 204
+
+  _ = ann.mark(7, "tracking", "good", [(1, 5)])
+  _ = ann.mark(7, "tracking", "bad", [(3, 3)])
+  _ = ann.mark(7, "calo", "good", [(1, 4)])
+  for subsystem in ["tracking", "calo"] { ann.sign_latest(7, subsystem) }
+  _ = ann.mark(8, "tracking", "good", [(1, 2)])
+  Winter { admin, ann }
+}

@@ -76,6 +76,7 @@ test "a mistake in a study is refused, and doesn't change the list" {
     ] {
       expect admin.get("/good-runs?{query}").status() == 400
       expect admin.get("/good-runs.csv?{query}").status() == 400
+      expect admin.get("/open-flags?{query}").status() == 400
     }
   })
 }

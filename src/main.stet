@@ -20,6 +20,7 @@ import ./flags
 import ./handover
 import ./invitations
 import ./lists
+import ./open_flags
 import ./run_store
 import ./runs
 import ./subsystems
@@ -62,6 +63,7 @@ fn add_routes(edit router: http.Router<Text>) {
   flags.add_routes(edit router)
   handover.add_routes(edit router)
   lists.add_routes(edit router)
+  open_flags.add_routes(edit router)
   router.health("/healthz", database.is_reachable)
 }
 

@@ -37,6 +37,9 @@ fn set_up_crew(name: Str) -> Customer {
     _ = analyst.client.get("{path}?subsystems={subsystem}")
   }
 
+  open = "/open-flags?subsystems={subsystem}"
+  _ = analyst.client.get("{open}&after={analyst.client.get("{open}&limit=1").text_at("next")}")
+
   change = json.object()
     .put("old_password", "{name}-colleague's password")
     .put("password", "something fresh")

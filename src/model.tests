@@ -255,6 +255,23 @@ fn Model.check_flags(self, reader: TestClient, subsystem: Subsystem) {
     == "[{left_to_sign.join(",")}]"
 }
 
+// Each of the model's runs is asked for by itself, since those between them have no flags.
+fn Model.check_open_flags(self, reader: TestClient, which: WhichRun) {
+  run = @runs[Int(which)]
+  var items = List<Text>()
+  for subsystem in Subsystem.all {
+    flags = run.flags[Int(subsystem)]
+    unmarked = stretches_where(block => 1 <= block <= run.amounts.size and not flags.has(block))
+    unsigned = stretches_of(run.unsigned(subsystem))
+    if unmarked.is_empty() and unsigned == Stretches {} { continue }
+    item = json.object().put("run", which.number).put("subsystem", subsystem.name)
+    items.push(item.put("unmarked", unmarked).put("unsigned", unsigned).finish())
+  }
+
+  query = "subsystems=tracking,calo&first_run={which.number}&last_run={which.number}"
+  expect reader.get("/open-flags?{query}").json_at("items") == "[{items.join(",")}]"
+}
+
 fn Model.check_records(self, room: ControlRoom, which: WhichRun) {
   shown = room.admin.get("/runs/{which.number}/sign-offs")
   records = @runs[Int(which)].records
@@ -315,5 +332,6 @@ test "lists, flags and sign-offs agree with a plain model" (
     model.check_list(room.admin, [:tracking], 1, last - 1)
     for subsystem in Subsystem.all { model.check_flags(room.admin, subsystem) }
     for which in WhichRun.all { model.check_records(room, which) }
+    for which in WhichRun.all { model.check_open_flags(room.admin, which) }
   })
 }

@@ -1,0 +1,70 @@
+// What crews have still to mark or sign, including in runs that they've never touched.
+
+import json { Json }
+import sql
+import server/db { Page, Tx }
+import server/http { SignedIn }
+import server/owned
+import server/verbs { Verbs }
+import ./access
+import ./flags
+import ./intervals { Interval }
+import ./run { Sheet, Verdicts }
+import ./run_store
+import ./study { Scope, Study, check_field_names }
+
+pub fn add_routes(edit router: http.Router<Text>) {
+  // A page may have to look through every run that a list would, and show as many intervals.
+  router.with(http.Options { time_limit: 60s, cpu: 2s }, group => {
+    group.query("GET /open-flags", list)
+  })
+}
+
+data OpenSheet is sql.Row { run_number: Int, subsystem: Text, block_count: Size, sheet: Sheet }
+
+// Each run and subsystem that has an unmarked or unsigned block. `offset 0` has Postgres count a
+// run's blocks once, and not for each subsystem. Names sort by their bytes, as they do in a list.
+fn open_sheets(scope: Scope) -> sql.Rows<OpenSheet> {
+  """
+    select run.number as run_number, subsystem.name collate "C" as subsystem, blocks.block_count,
+      coalesce(revision, 0) as revision, coalesce(marks, '') as marks, coalesce(signed, '') as signed
+    from {run_store.runs()}
+      cross join lateral (select json_array_length(run.delivered::json) as block_count offset 0) blocks
+      cross join {access.subsystems()}
+      left join {run_store.sheets()}
+        on flag_sheet.run_number = run.number and flag_sheet.subsystem = subsystem.name
+    where run.number between {scope.first_run} and {scope.last_run}
+      and subsystem.name = any({scope.subsystems})
+      and (marks is null or length(marks) < blocks.block_count or marks like '%-%' or marks <> signed)
+    """
+}
+
+data OpenFlags is Json { run: Int, subsystem: Text, unmarked: List<Interval>, unsigned: Verdicts }
+
+fn list(
+  _: SignedIn<Text>,
+  edit tx: Tx,
+  request: http.Request,
+  study: Study,
+  paging: owned.Wanted<100>,
+) -> Page<OpenFlags> {
+  check_field_names(
+    request,
+    ["subsystems", "first_run", "last_run", "after", "limit"],
+    "Open flags take only subsystems, first_run, last_run, after and limit.",
+  )
+
+  rows = open_sheets(study.scope(edit tx))
+  page = tx.page<OpenSheet>(rows, "run_number, subsystem", paging.page())
+  items = page.items.map(open => {
+    shown = flags.view_of(open.sheet, open.block_count)
+    OpenFlags {
+      run: open.run_number,
+      subsystem: open.subsystem,
+      unmarked: shown.unmarked,
+      unsigned: shown.unsigned,
+    }
+  })
+
+  Page { items, next: page.next }
+}
