@@ -39,11 +39,14 @@ pub Shifter is verbs.Caller<Text> {
       fail error.forbidden("You aren't on a crew.", code: "not_on_crew")
     }
 
-    name = row.required(
-      tx.one<Text>("select person.name from {member_names()} person where person.id = {by.id}")
-    )
-    Shifter { id: by.id, name, crews: Set.of(crews) }
+    Shifter { id: by.id, name: name_of(edit tx, by.id), crews: Set.of(crews) }
   }
+}
+
+pub fn name_of(edit tx: Tx, caller_id: Str) -> Text {
+  row.required(
+    tx.one<Text>("select person.name from {member_names()} person where person.id = {caller_id}")
+  )
 }
 
 // ## Tables
@@ -65,6 +68,15 @@ pub fn subsystems_for_staff(_: Staff<Text>) -> sql.Writable<Subsystems, sql.Ever
 
 pub fn crew_members_for_staff(_: Staff<Text>) -> sql.Writable<CrewMembers, sql.Everyone> {
   CrewMembers.rows()
+}
+
+pub type Releases {}
+Releases is tables.Shared { name = "release" }
+
+pub fn releases() -> sql.Rows<Releases> { Releases.rows().read_only() }
+
+pub fn releases_for_staff(_: Staff<Text>) -> sql.Writable<Releases, sql.Everyone> {
+  Releases.rows()
 }
 
 // No route shows these. Only coordinators change them, and the removal of an admin.

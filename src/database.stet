@@ -170,5 +170,27 @@ pub Migrations is db.Schema {
           for each row execute function refuse_sheet_removal()
         """,
     ),
+    // A release has its own copy of all that it shows, so no change to another table reaches it.
+    db.step(
+      "create_release",
+      """
+        create table release (
+          id bigserial primary key,
+          name text not null unique,
+          subsystems text[] not null,
+          first_run bigint not null,
+          last_run bigint not null,
+          luminosity numeric not null,
+          publisher_id text not null references st_member,
+          publisher_name text not null,
+          published_at timestamptz not null default now(),
+          runs text not null);
+        create index release_by_age on release (published_at, id);
+        create function refuse_release_change() returns trigger language plpgsql as $$
+          begin raise exception 'a release may not be changed or deleted'; end $$;
+        create trigger release_never_changes before update or delete or truncate on release
+          execute function refuse_release_change()
+        """,
+    ),
   ]
 }

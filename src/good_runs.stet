@@ -1,6 +1,7 @@
 // Works out a good-run list from the flags.
 
 import error
+import json { Json }
 import ./intervals { Interval, are_sorted_and_apart, covers }
 import ./luminosity { Delivered, Luminosity }
 import ./marks { Marks }
@@ -8,7 +9,8 @@ import ./marks { Marks }
 // The flags of one run, by subsystem. A subsystem that has marked nothing needn't be there.
 pub type Flags = Map<Text, Marks>
 
-pub data GoodRun {
+// Releases are saved as this record's JSON, so it always has to read what it once wrote.
+pub data GoodRun is Json {
   run: Int,
   intervals: List<Interval>,
   interval_luminosities: List<Luminosity>,  // In the same order as `intervals`.

@@ -115,3 +115,36 @@ pub fn unfinished_winter() -> Winter {
   _ = ann.mark(8, "tracking", "good", [(1, 2)])
   Winter { admin, ann }
 }
+
+// Asks to publish the list of tracking and calo for runs 6 to 8, unless it's told otherwise.
+pub fn publish(
+  client: TestClient,
+  name: Str,
+  subsystems: [Str] = ["tracking", "calo"],
+  first_run: Int = 6,
+  last_run: Int = 8,
+) -> Reply {
+  body = json.object().put("name", name).put("subsystems", subsystems)
+  client.post("/releases", body.put("first_run", first_run).put("last_run", last_run).finish())
+}
+
+// Runs 7 and 8 are marked and signed, and published as winter-v1.
+pub fn published_winter() -> Winter {
+  winter = unfinished_winter()
+  _ = winter.ann.mark(7, "calo", "bad", [(5, 5)])
+  _ = winter.ann.mark(8, "calo", "good", [(1, 2)])
+  for (run, subsystem) in [(7, "calo"), (8, "calo"), (8, "tracking")] {
+    winter.ann.sign_latest(run, subsystem)
+  }
+
+  expect publish(winter.admin, "winter-v1").status() == 201
+  winter
+}
+
+pub fn release_names(reader: TestClient) -> List<Text> {
+  page = reader.get("/releases")
+  List.filled_by(page.int_at("items.size"), i => page.text_at("items.{i}.name"))
+}
+
+// Returns a refusal as "409 taken".
+pub fn refusal(reply: Reply) -> Text { "{reply.status()} {reply.text_at("code")}" }

@@ -14,9 +14,11 @@ import ./luminosity { Luminosity }
 import ./run_store { StoredRun }
 import ./study { Scope, Study, check_field_names }
 
+// Writing out the largest list takes nearly all of the usual 250 ms, even on a fast machine.
+pub const limits = http.Options { time_limit: 60s, cpu: 2s }
+
 pub fn add_routes(edit router: http.Router<Text>) {
-  // Writing out the largest list takes nearly all of the usual 250 ms, even on a fast machine.
-  router.with(http.Options { time_limit: 60s, cpu: 2s }, group => {
+  router.with(limits, group => {
     group.read("GET /good-runs", show)
     group.read("GET /good-runs.csv", download)
   })
@@ -134,6 +136,11 @@ fn sheet_of(lines: [Line]) -> csv.Writer {
 // of analysis jobs would keep the crews waiting.
 const max_lists_at_once = 4
 
+pub fn in_turn<R>(work: fn() -> R fails error.Error) -> R {
+  slots.run_when_free("lists", () => max_lists_at_once, 30s, work)
+    else fail error.new(429, "Too many lists are being built. Try again soon.", code: "busy")
+}
+
 // Returns the subsystems that the study requires, and its list.
 fn build_in_turn(study: Study) -> (List<Text>, GoodRunList) {
   // All of a list is read in one snapshot, so it shows the database at one moment.
@@ -145,18 +152,18 @@ fn build_in_turn(study: Study) -> (List<Text>, GoodRunList) {
     any build(_, scope) returned list { result.0 == scope.subsystems and identical(result.1, list) }
   }
 
-  slots.run_when_free("lists", () => max_lists_at_once, 30s, () => db.snapshot(tx => {
+  in_turn(() => db.snapshot(tx => {
     scope = study.scope(edit tx)
     list = build(edit tx, scope)
     (scope.subsystems, list)
-  })) else fail error.new(429, "Too many lists are being built. Try again soon.", code: "busy")
+  }))
 }
 
 // Few enough that the largest runs can be worked out without holding up other requests.
 const runs_per_batch = 16
 
 // `tx` sees the database at one moment, so a list has all of a revision or none of it.
-fn build(edit tx: Tx, scope: Scope) -> GoodRunList {
+pub fn build(edit tx: Tx, scope: Scope) -> GoodRunList {
   // Each part of the list is right for a run that was read.
   claim if succeeds {
     every good in result.runs {

@@ -21,6 +21,9 @@ import ./handover
 import ./invitations
 import ./lists
 import ./open_flags
+import ./publishing
+import ./release_store
+import ./releases
 import ./run_store
 import ./runs
 import ./subsystems
@@ -49,6 +52,7 @@ claim before run_store.add_record(_, record) inside db.change {
 claim never uses Db.write except [
   invitations.record,
   invitations.end_all_from,
+  release_store.add,
   run_store.update,
   run_store.add_record,
   subsystems.add,
@@ -64,6 +68,8 @@ fn add_routes(edit router: http.Router<Text>) {
   handover.add_routes(edit router)
   lists.add_routes(edit router)
   open_flags.add_routes(edit router)
+  publishing.add_routes(edit router)
+  releases.add_routes(edit router)
   router.health("/healthz", database.is_reachable)
 }
 

@@ -7,7 +7,8 @@ import server/db
 import server/scenarios { anonymous, becomes_true, set_peer, silence_connections, wait }
 import server/test_db
 import ./helpers {
-  ControlRoom, Person, add_member, add_shifter, add_subsystem, control_room, signed_in, with_server,
+  ControlRoom, Person, add_member, add_shifter, add_subsystem, control_room, publish, signed_in,
+  with_server,
 }
 
 with scenarios
@@ -40,6 +41,14 @@ fn set_up_crew(name: Str) -> Customer {
   open = "/open-flags?subsystems={subsystem}"
   _ = analyst.client.get("{open}&after={analyst.client.get("{open}&limit=1").text_at("next")}")
 
+  _ = admin.put("/runs/9", `{"blocks":[1]}`)
+  _ = shifter.mark(9, subsystem, "good", [(1, 1)])
+  _ = shifter.sign_off(9, subsystem, 1)
+  for release in [subsystem, other] { _ = publish(admin, release, [subsystem], 9, 9) }
+  _ = analyst.client.get(
+    "/releases?after={analyst.client.get("/releases?limit=1").text_at("next")}"
+  )
+
   change = json.object()
     .put("old_password", "{name}-colleague's password")
     .put("password", "something fresh")
@@ -49,7 +58,7 @@ fn set_up_crew(name: Str) -> Customer {
     people: [renewed, copy shifter.client, copy analyst.client],
     staff: [admin],
     refused: [
-      (shifter.client, "POST PUT DELETE /accounts/* /invitations /subsystems/*"),
+      (shifter.client, "POST PUT DELETE /accounts/* /invitations /releases /subsystems/*"),
       (shifter.client, "PUT /runs/:number"),
       (analyst.client, "POST PUT PATCH DELETE /* except /join /login /logout /password"),
     ],

@@ -9,15 +9,14 @@ import server/verbs { Verbs }
 import ./access
 import ./flags
 import ./intervals { Interval }
+import ./lists
 import ./run { Sheet, Verdicts }
 import ./run_store
 import ./study { Scope, Study, check_field_names }
 
 pub fn add_routes(edit router: http.Router<Text>) {
   // A page may have to look through every run that a list would, and show as many intervals.
-  router.with(http.Options { time_limit: 60s, cpu: 2s }, group => {
-    group.query("GET /open-flags", list)
-  })
+  router.with(lists.limits, group => { group.query("GET /open-flags", list) })
 }
 
 data OpenSheet is sql.Row { run_number: Int, subsystem: Text, block_count: Size, sheet: Sheet }
@@ -37,6 +36,10 @@ fn open_sheets(scope: Scope) -> sql.Rows<OpenSheet> {
       and subsystem.name = any({scope.subsystems})
       and (marks is null or length(marks) < blocks.block_count or marks like '%-%' or marks <> signed)
     """
+}
+
+pub fn has_any(edit tx: Tx, scope: Scope) -> Bool {
+  tx.one<Int>("select 1 from {open_sheets(scope)} open_sheet limit 1") is not none
 }
 
 data OpenFlags is Json { run: Int, subsystem: Text, unmarked: List<Interval>, unsigned: Verdicts }

@@ -1,0 +1,86 @@
+// The route that publishes a list as a release.
+
+import error
+import json { Json }
+import server/db { Tx }
+import server/http { Call, Created, Staff }
+import server/repeats
+import server/verbs
+import ./good_runs { GoodRunList }
+import ./lists
+import ./open_flags
+import ./release_store { Draft }
+import ./releases { ReleaseView }
+import ./run { RunNumber }
+import ./study { Scope, scope_of }
+import ./subsystems
+
+data NewRelease is Json {
+  name: subsystems.Name,
+  subsystems: List<Text>,
+  first_run: RunNumber,
+  last_run: RunNumber,
+}
+
+data Inputs { new: NewRelease }
+
+// None of the library's verbs can hold a turn until its change is saved, so this route takes their
+// steps itself.
+const route = http.plan<http.Writes, Text, Staff<Text>>("POST /releases", [], http.taken_by<Inputs>)
+
+pub fn add_routes(edit router: http.Router<Text>) {
+  router.with(lists.limits, group => group.writes(route, publish_in_turn))
+}
+
+// The list is read in a snapshot, which can't conflict with a crew's revision as a transaction
+// would. It's saved in the same turn, since that holds a database connection too.
+fn publish_in_turn(call: Call<Staff<Text>>) -> http.Response {
+  key = repeats.key_sent(call, asks_first: true)
+  new = call.inputs<Inputs>().new
+  lists.in_turn(() => {
+    (scope, list) = db.snapshot(tx => list_to_publish(edit tx, new))
+    draft = call.request.compute(() => Draft.of(new.name, scope, list))
+    save_once(call, key, draft)
+  }) catch e {
+    if e.status >= 500 { fail e }
+    refuse_unless_repeated(call, key, e)
+  }
+}
+
+fn list_to_publish(edit tx: Tx, new: NewRelease) -> (Scope, GoodRunList) {
+  scope = scope_of(edit tx, new.subsystems, new.first_run, new.last_run)
+  if release_store.find(edit tx, new.name) is not none { fail release_store.taken() }
+  if open_flags.has_any(edit tx, scope) {
+    fail error.conflict("Some flags are unmarked or unsigned. See /open-flags.", code: "not_ready")
+  }
+
+  list = lists.build(edit tx, scope)
+  if list.runs.is_empty() {
+    fail error.conflict("That list has no block.", code: "empty_list")
+  }
+
+  (scope, list)
+}
+
+fn save_once(call: Call<Staff<Text>>, key: repeats.Key?, draft: Draft) -> http.Response {
+  verbs.change_once<http.Router<Text>, Staff<Text>, Inputs, Created<ReleaseView>, error.Error>(
+    call,
+    key,
+    :optional,
+    (publisher, tx) => Created(releases.view_of(release_store.add(edit tx, publisher, draft))),
+  )
+}
+
+// A retry finds its own name taken, and has to get the first reply instead.
+fn refuse_unless_repeated(
+  call: Call<Staff<Text>>,
+  key: repeats.Key?,
+  refusal: error.Error,
+) -> http.Response {
+  verbs.change_once<http.Router<Text>, Staff<Text>, Inputs, Created<ReleaseView>, error.Error>(
+    call,
+    key,
+    :optional,
+    (_, _) => fail refusal,
+  )
+}

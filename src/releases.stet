@@ -1,0 +1,58 @@
+// The routes that show releases, which are lists that have been frozen for a paper to cite.
+
+import error
+import json { Json }
+import server/db { Page, Tx }
+import server/http { SignedIn }
+import server/owned
+import server/row_ids
+import server/verbs { Verbs }
+import ./access
+import ./luminosity { Luminosity }
+import ./release_store { Release }
+import ./subsystems { Name }
+
+pub fn add_routes(edit router: http.Router<Text>) {
+  router.read("GET /releases", list)
+  router.query("GET /releases/:name", show)
+}
+
+pub data Publisher is Json { id: Text, name: Text }
+
+pub data ReleaseView is Json {
+  name: Text,
+  subsystems: List<Text>,
+  first_run: Int,
+  last_run: Int,
+  luminosity: Luminosity,
+  published_by: Publisher,
+  published_at: Moment,
+}
+
+// A release is never deleted, so a retry can always be shown the first reply.
+pub ReleaseView is row_ids.Searchable {
+  skip name
+  skip subsystems
+  skip published_by
+}
+
+pub fn view_of(release: Release) -> ReleaseView {
+  ReleaseView {
+    name: release.name,
+    subsystems: release.subsystems,
+    first_run: release.first_run,
+    last_run: release.last_run,
+    luminosity: release.luminosity,
+    published_by: Publisher { id: release.publisher_id, name: release.publisher_name },
+    published_at: release.published_at,
+  }
+}
+
+fn list(_: SignedIn<Text>, paging: owned.Wanted<100>) -> Page<ReleaseView> {
+  page = db.page<Release>(access.releases(), "published_at, id", paging.page())
+  Page { items: page.items.map(view_of), next: page.next }
+}
+
+fn show(_: SignedIn<Text>, edit tx: Tx, name: Name) -> ReleaseView {
+  view_of(error.found(release_store.find(edit tx, name)))
+}
