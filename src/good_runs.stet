@@ -100,7 +100,7 @@ fn sum_included(delivered: Delivered, is_included: [Bool]) -> Luminosity {
 
 // ## A list of many runs
 
-// A list is built in memory, so it has a limit.
+// A list is built in memory, so it has a limit. Lowering that would shut off the largest releases.
 const max_intervals = 500_000
 
 // The runs that have any good block, and their total.

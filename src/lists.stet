@@ -24,9 +24,9 @@ pub fn add_routes(edit router: http.Router<Text>) {
   })
 }
 
-data IntervalView is Json { first: Int, last: Int, luminosity: Luminosity }
-data RunView is Json { run: Int, luminosity: Luminosity, intervals: List<IntervalView> }
-data ListView is Json { subsystems: List<Text>, luminosity: Luminosity, runs: List<RunView> }
+pub data IntervalView is Json { first: Int, last: Int, luminosity: Luminosity }
+pub data RunView is Json { run: Int, luminosity: Luminosity, intervals: List<IntervalView> }
+pub data ListView is Json { subsystems: List<Text>, luminosity: Luminosity, runs: List<RunView> }
 
 spec fn RunView.shows(self, good: GoodRun) -> Bool {
   @run == good.run
@@ -39,7 +39,7 @@ spec fn RunView.shows(self, good: GoodRun) -> Bool {
     }
 }
 
-spec fn ListView.shows(self, list: GoodRunList) -> Bool {
+pub spec fn ListView.shows(self, list: GoodRunList) -> Bool {
   @luminosity == list.luminosity
     and @runs.size == list.runs.size
     and every i, shown in @runs { shown.shows(list.runs[i]) }
@@ -58,6 +58,12 @@ fn view_of(good: GoodRun) -> RunView {
 }
 
 // Both formats are written from this.
+pub fn ListView.of(subsystems: [Text], list: GoodRunList) -> ListView {
+  claim result.subsystems == subsystems and result.shows(list)
+
+  ListView { subsystems, luminosity: list.luminosity, runs: list.runs.map(view_of) }
+}
+
 fn find_list(request: http.Request, study: Study) -> ListView {
   claim if succeeds {
     any build_in_turn(asked) returned (required, list) {
@@ -72,7 +78,7 @@ fn find_list(request: http.Request, study: Study) -> ListView {
   )
 
   (required, list) = build_in_turn(study)
-  ListView { subsystems: required, luminosity: list.luminosity, runs: list.runs.map(view_of) }
+  ListView.of(required, list)
 }
 
 fn show(_: SignedIn<Text>, request: http.Request, study: Study) -> ListView {
@@ -113,7 +119,13 @@ fn download(_: SignedIn<Text>, request: http.Request, study: Study) -> http.Resp
     any find_list(_, asked) returned found { asked == study and lines == lines_for(found.runs) }
   }
 
-  sheets.download("good-runs.csv", sheet_of(lines_of(find_list(request, study).runs)))
+  find_list(request, study).as_file("good-runs.csv")
+}
+
+pub fn ListView.as_file(self, name: Str) -> http.Response {
+  claim before sheet_of(lines) { lines == lines_for(@runs) }
+
+  sheets.download(name, sheet_of(lines_of(@runs)))
 }
 
 fn sheet_of(lines: [Line]) -> csv.Writer {

@@ -46,6 +46,22 @@ pub fn Draft.of(name: Str, scope: Scope, list: GoodRunList) -> Draft {
   }
 }
 
+// A release with its runs still as text, so that they can be read without holding a connection.
+pub type Loaded { pub release: Release, runs: Text }
+Loaded is sql.Row
+
+// Fails with 404 if there's no such release.
+pub fn load(edit tx: Tx, name: Str) -> Loaded {
+  error.found(tx.one<Loaded>("select * from {access.releases()} where name = {name}"))
+}
+
+pub fn Loaded.list(self) -> GoodRunList {
+  saved = json.decode<SavedRuns>(@runs) catch _ { panic("a release's runs read back") }
+  var list = GoodRunList.new()
+  for good in take saved.runs { list.add(good) }
+  list
+}
+
 // This doesn't look the name up first. That read would conflict with every other release that's
 // being saved, and the library pauses the crews' writes for a transaction that keeps conflicting.
 pub fn add(edit tx: Tx, publisher: Staff<Text>, draft: Draft) -> Release {

@@ -8,13 +8,19 @@ import server/owned
 import server/row_ids
 import server/verbs { Verbs }
 import ./access
+import ./lists { ListView }
 import ./luminosity { Luminosity }
 import ./release_store { Release }
+import ./study { check_field_names }
 import ./subsystems { Name }
 
 pub fn add_routes(edit router: http.Router<Text>) {
   router.read("GET /releases", list)
   router.query("GET /releases/:name", show)
+  router.with(lists.limits, group => {
+    group.read("GET /releases/:name/good-runs", show_list)
+    group.read("GET /releases/:name/good-runs.csv", download)
+  })
 }
 
 pub data Publisher is Json { id: Text, name: Text }
@@ -55,4 +61,20 @@ fn list(_: SignedIn<Text>, paging: owned.Wanted<100>) -> Page<ReleaseView> {
 
 fn show(_: SignedIn<Text>, edit tx: Tx, name: Name) -> ReleaseView {
   view_of(error.found(release_store.find(edit tx, name)))
+}
+
+fn check_no_query(request: http.Request) {
+  check_field_names(request, [], "A release has its own subsystems and runs, and takes no query.")
+}
+
+fn show_list(_: SignedIn<Text>, request: http.Request, name: Name) -> ListView {
+  check_no_query(request)
+  lists.in_turn(() => {
+    loaded = db.snapshot(tx => release_store.load(edit tx, name))
+    ListView.of(loaded.release.subsystems, request.compute(() => loaded.list()))
+  })
+}
+
+fn download(caller: SignedIn<Text>, request: http.Request, name: Name) -> http.Response {
+  show_list(caller, request, name).as_file("{name}.csv")
 }

@@ -1,0 +1,81 @@
+import error
+import server/db
+import server/scenarios { TestClient, anonymous, start }
+import server/test_db
+import ./helpers { Winter, published_winter, refusal, with_server }
+
+with scenarios
+
+// All that winter-v1 says for ever.
+fn as_cited(reader: TestClient) -> List<Text> {
+  ["", "/good-runs", "/good-runs.csv"].map(path => {
+    reply = reader.get("/releases/winter-v1{path}")
+    expect reply.status() == 200
+    copy reply.body
+  })
+}
+
+test "a release has the list that /good-runs gave, in both formats" {
+  with_server(() => {
+    reader = published_winter().ann.client
+    query = "subsystems=tracking,calo&first_run=6&last_run=8"
+    expect as_cited(reader)[1..]
+      == [reader.get("/good-runs?{query}").body, reader.get("/good-runs.csv?{query}").body]
+
+    file = reader.get("/releases/winter-v1/good-runs.csv")
+    expect file.body.lines()[1..] == ["7,1,2,2.750000", "7,4,4,1.100000", "8,1,2,5.000000"]
+    expect file.header("content-type") == "text/csv; charset=utf-8"
+    expect file.header("content-disposition").contains(`"winter-v1.csv"`)
+  })
+}
+
+test "a release stays as it was when its runs are revised and its publisher is removed" {
+  with_server(() => {
+    Winter { admin, ann } = published_winter()
+    cited = as_cited(ann.client)
+
+    expect ann.mark(7, "tracking", "good", [(3, 3)]).status() == 204
+    expect ann.mark(7, "tracking", "bad", [(1, 1)]).status() == 204
+    expect admin.put("/runs/8", `{"blocks":[2,3.5]}`).status() == 204
+    expect as_cited(ann.client) == cited
+
+    start(["REMOVE_ADMINS={admin.get("/accounts").text_at("items.0.id")}"])
+    expect admin.get("/releases").status() == 401
+    expect as_cited(ann.client) == cited
+  })
+}
+
+test "no route or other program changes or deletes a release" {
+  with_server(() => {
+    admin = published_winter().admin
+    cited = as_cited(admin)
+    for method in ["PUT", "PATCH", "POST", "DELETE"] {
+      expect admin.call(method, "/releases/winter-v1", "").status() == 405
+    }
+
+    with db.Pool = db.new_pool(), db.Db = test_db.of_scene() {
+      expect db.execute("update release set luminosity = 9") fails error.Error { .. }
+      expect db.execute("delete from release") fails error.Error { .. }
+      expect db.execute("truncate release") fails error.Error { .. }
+      expect db.execute("""
+        insert into release select * from release on conflict (id) do update set runs = ''
+        """) fails error.Error { .. }
+      expect db.execute("update st_member set name = 'other' where name = 'admin'") == 1
+    }
+
+    expect as_cited(admin) == cited
+  })
+}
+
+test "a release's list needs a sign-in and a known name, and takes no query" {
+  with_server(() => {
+    admin = published_winter().admin
+    for part in ["good-runs", "good-runs.csv"] {
+      expect anonymous().get("/releases/winter-v1/{part}").status() == 401
+      expect admin.get("/releases/spring/{part}").status() == 404
+      for query in ["first_run=8", "subsystems=calo", "limit=", "x", "=1"] {
+        expect refusal(admin.get("/releases/winter-v1/{part}?{query}")) == "400 unknown_field"
+      }
+    }
+  })
+}
