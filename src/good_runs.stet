@@ -119,6 +119,13 @@ pub type GoodRunList {
 
 pub fn GoodRunList.new() -> GoodRunList { GoodRunList {} }
 
+// A run that isn't in the list has no blocks and no luminosity.
+pub fn GoodRunList.part_for(self, run: Int) -> GoodRun {
+  at = @runs.partition_point(good => good.run < run)
+  if @runs.get(at) is some(good) and good.run == run { return good }
+  GoodRun { run, intervals: [], interval_luminosities: [], luminosity: 0 }
+}
+
 // A list that would be too large is refused, and never cut short.
 pub fn GoodRunList.add(edit self, take good: GoodRun) {
   require @runs.is_empty() or @runs[@runs.size - 1].run < good.run

@@ -4,7 +4,7 @@ import json { Json }
 import server/db
 import server/scenarios { Reply, TestClient }
 import server/test_db
-import ./helpers { ControlRoom, Person, control_room, with_server }
+import ./helpers { ControlRoom, Person, control_room, publish, refusal, with_server }
 
 with scenarios
 
@@ -194,20 +194,24 @@ fn ControlRoom.send(self, model: Model, step: Step) -> Reply {
   }
 }
 
-// Compares every byte of a list, in both formats.
+fn ModelRun.is_good(self, required: [Subsystem], block: Int) -> Bool {
+  required.all(needed => @flags[Int(needed)].get(block) == true)
+}
+
+// Compares every byte of a list, in both formats. It's today's, unless a release is named.
 fn Model.check_list(
   self,
   reader: TestClient,
   required: [Subsystem],
   first_run: Int,
   last_run: Int,
+  release: Str? = none,
 ) {
   var runs = List<Text>(), lines = "run,first_block,last_block,luminosity\r\n", total = 0
   for which in WhichRun.all.filter(which => first_run <= which.number <= last_run) {
     run = @runs[Int(which)]
     var intervals = List<Text>(), of_run = 0
-    good =
-      stretches_where(block => required.all(needed => run.flags[Int(needed)].get(block) == true))
+    good = stretches_where(block => run.is_good(required, block))
     for Stretch { first, last } in good {
       amount = run.amounts[first - 1..last].sum()
       intervals.push("\{\"first\":{first},\"last\":{last},\"luminosity\":{decimal(amount)}}")
@@ -223,11 +227,15 @@ fn Model.check_list(
   }
 
   names = required.map(needed => needed.name).join(",")
-  query = "subsystems={names}&first_run={first_run}&last_run={last_run}"
-  list = reader.get("/good-runs?{query}")
+  (path, query) = match release {
+    some(name) => ("/releases/{name}/good-runs", "")
+    none => ("/good-runs", "?subsystems={names}&first_run={first_run}&last_run={last_run}")
+  }
+
+  list = reader.get("{path}{query}")
   expect list.json_at("runs") == "[{runs.join(",")}]"
   expect list.json_at("luminosity") == decimal(total)
-  expect reader.get("/good-runs.csv?{query}").body == lines
+  expect reader.get("{path}.csv{query}").body == lines
 }
 
 fn Model.check_flags(self, reader: TestClient, subsystem: Subsystem) {
@@ -285,6 +293,20 @@ fn Model.check_records(self, room: ControlRoom, which: WhichRun) {
   }
 }
 
+fn Model.new() -> Model {
+  Model {
+    runs: List.filled(3, ModelRun {}),
+    seats: Set.of([(Who.ann, Subsystem.tracking), (:bo, :tracking), (:bo, :calo)]),
+  }
+}
+
+fn Model.play(edit self, room: ControlRoom, steps: [Step]) {
+  for step in steps {
+    status = room.send(self, step).status()
+    expect status == @apply(step)
+  }
+}
+
 // These start each run with good blocks, some of them signed, so that most steps change something.
 fn opening_steps() -> List<Step> {
   var steps = List<Step>()
@@ -315,15 +337,8 @@ test "lists, flags and sign-offs agree with a plain model" (
       _ = db.execute("insert into run select number, '[0]' from generate_series(8, 51) number")
     }
 
-    var model = Model {
-      runs: List.filled(3, ModelRun {}),
-      seats: Set.of([(Who.ann, Subsystem.tracking), (:bo, :tracking), (:bo, :calo)]),
-    }
-
-    for step in opening_steps() + steps[..] {
-      status = room.send(model, step).status()
-      expect status == model.apply(step)
-    }
+    var model = Model.new()
+    model.play(room, opening_steps() + steps[..])
 
     (first, last) = (min(from.number, to.number), max(from.number, to.number))
     model.check_list(room.admin, [:calo, :tracking], 1, 100)
@@ -333,5 +348,110 @@ test "lists, flags and sign-offs agree with a plain model" (
     for subsystem in Subsystem.all { model.check_flags(room.admin, subsystem) }
     for which in WhichRun.all { model.check_records(room, which) }
     for which in WhichRun.all { model.check_open_flags(room.admin, which) }
+  })
+}
+
+// ## Releases
+
+// Returns why the list of all three runs can't be published, if it can't.
+fn Model.obstacle(self, required: [Subsystem]) -> Text? {
+  for run in @runs {
+    for needed in required {
+      is_marked = run.flags[Int(needed)].size == run.amounts.size
+      if not is_marked or not run.unsigned(needed).is_empty() { return "409 not_ready" }
+    }
+  }
+
+  if @runs.all(run => run.parts(required).is_empty()) { "409 empty_list" } else { none }
+}
+
+// Each interval of the run's list, with its luminosity.
+fn ModelRun.parts(self, required: [Subsystem]) -> List<(Stretch, Int)> {
+  stretches_where(block => @is_good(required, block))
+    .map(good => (good, @amounts[good.first - 1..good.last].sum()))
+}
+
+fn Model.changes_since(self, earlier: Model, required: [Subsystem]) -> Text {
+  var runs = List<Text>(), total_was = 0, total_now = 0
+  for which in WhichRun.all {
+    (then, today) = (earlier.runs[Int(which)], @runs[Int(which)])
+    was = then.parts(required).sum(part => part.1)
+    now = today.parts(required).sum(part => part.1)
+    total_was += was
+    total_now += now
+    if then.parts(required) == today.parts(required) { continue }
+
+    gained = stretches_where(at => today.is_good(required, at) and not then.is_good(required, at))
+    lost = stretches_where(at => then.is_good(required, at) and not today.is_good(required, at))
+    runs.push(
+      "\{\"run\":{which.number},\"was\":{decimal(was)},\"now\":{decimal(now)},"
+        + "\"gained\":{json.encode(gained)},\"lost\":{json.encode(lost)}}"
+    )
+  }
+
+  "\{\"was\":{decimal(total_was)},\"now\":{decimal(total_now)},\"runs\":[{runs.join(",")}]}"
+}
+
+// Whether calo and tracking find each of a run's five blocks good.
+type Findings = [[Bool; 5]; 2]
+
+// These record each run, and mark and sign all of it.
+fn finishing_steps(findings: [Findings; 3]) -> List<Step> {
+  var steps = List<Step>()
+  for which in WhichRun.all {
+    steps.push(:record(which, Amounts { count: 5, all: [1, 20, 300, 4_000, 0, 0] }))
+    for subsystem in Subsystem.all {
+      for block in 1..=5 {
+        is_good = findings[Int(which)][Int(subsystem)][block - 1]
+        verdict = Verdict { subsystem, is_good, one_end: block, other_end: block }
+        steps.push(:revise(:bo, which, [verdict]))
+      }
+
+      steps.push(:sign(:bo, which, subsystem))
+    }
+  }
+
+  steps
+}
+
+// What happens after each try at publishing. It ends in a revision, since few drawn steps are one.
+data Round { steps: [Step; 3], revised: WhichRun, verdict: Verdict }
+
+data Published { name: Text, required: List<Subsystem>, model: Model }
+
+test "releases and their changes agree with a plain model" (
+  findings: [Findings; 3],
+  rounds: [Round; 3],
+) {
+  set_time_limit(5m)
+  with_server(() => {
+    room = control_room()
+    with db.Pool = db.new_pool(), db.Db = test_db.of_scene() {
+      _ = db.execute("update run set delivered = '[0]'")
+    }
+
+    var model = Model.new(), published = List<Published>()
+    model.play(room, finishing_steps(findings))
+    choices: List<List<Subsystem>> = [[:calo], [:tracking], [:calo, :tracking]]
+    for i, round in rounds {
+      for choice, required in choices {
+        name = "v{i}-{choice}"
+        reply = publish(room.admin, name, required.map(needed => needed.name), 7, 50)
+        if model.obstacle(required) is some(why) {
+          expect refusal(reply) == why
+        } else {
+          expect reply.status() == 201
+          published.push(Published { name, required, model })
+        }
+      }
+
+      model.play(room, round.steps[..] + [:revise(:bo, round.revised, [round.verdict])])
+    }
+
+    for release in published {
+      release.model.check_list(room.admin, release.required, 7, 50, release.name)
+      expect room.admin.get("/releases/{release.name}/changes").body
+        == model.changes_since(release.model, release.required)
+    }
   })
 }

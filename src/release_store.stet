@@ -25,6 +25,10 @@ pub data Release is sql.Row {
   published_at: Moment,
 }
 
+pub fn Release.scope(self) -> Scope {
+  Scope { subsystems: @subsystems, first_run: @first_run, last_run: @last_run }
+}
+
 pub fn find(edit tx: Tx, name: Str) -> Release? {
   tx.one<Release>("select * from {access.releases()} where name = {name}")
 }

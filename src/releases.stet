@@ -8,6 +8,7 @@ import server/owned
 import server/row_ids
 import server/verbs { Verbs }
 import ./access
+import ./changes { Changes }
 import ./lists { ListView }
 import ./luminosity { Luminosity }
 import ./release_store { Release }
@@ -20,6 +21,7 @@ pub fn add_routes(edit router: http.Router<Text>) {
   router.with(lists.limits, group => {
     group.read("GET /releases/:name/good-runs", show_list)
     group.read("GET /releases/:name/good-runs.csv", download)
+    group.read("GET /releases/:name/changes", show_changes)
   })
 }
 
@@ -77,4 +79,17 @@ fn show_list(_: SignedIn<Text>, request: http.Request, name: Name) -> ListView {
 
 fn download(caller: SignedIn<Text>, request: http.Request, name: Name) -> http.Response {
   show_list(caller, request, name).as_file("{name}.csv")
+}
+
+fn show_changes(_: SignedIn<Text>, request: http.Request, name: Name) -> Changes {
+  check_no_query(request)
+  lists.in_turn(() => {
+    (loaded, today) = db.snapshot(tx => {
+      found = release_store.load(edit tx, name)
+      built = lists.build(edit tx, found.release.scope())
+      (found, built)
+    })
+
+    request.compute(() => changes.between(loaded.list(), today))
+  })
 }

@@ -67,10 +67,10 @@ test "no route or other program changes or deletes a release" {
   })
 }
 
-test "a release's list needs a sign-in and a known name, and takes no query" {
+test "a release's list and changes need a sign-in and a known name, and take no query" {
   with_server(() => {
     admin = published_winter().admin
-    for part in ["good-runs", "good-runs.csv"] {
+    for part in ["good-runs", "good-runs.csv", "changes"] {
       expect anonymous().get("/releases/winter-v1/{part}").status() == 401
       expect admin.get("/releases/spring/{part}").status() == 404
       for query in ["first_run=8", "subsystems=calo", "limit=", "x", "=1"] {
