@@ -148,3 +148,11 @@ pub fn release_names(reader: TestClient) -> List<Text> {
 
 // Returns a refusal as "409 taken".
 pub fn refusal(reply: Reply) -> Text { "{reply.status()} {reply.text_at("code")}" }
+
+pub data Timed { reply: Reply, took: Duration }
+
+pub fn timed(call: fn() -> Reply) -> Timed {
+  began = Clock.now()
+  reply = call()
+  Timed { reply, took: Clock.now() - began }
+}

@@ -1,8 +1,8 @@
 import tasks
 import server/db
-import server/scenarios { Reply, anonymous, set_peer, wait }
+import server/scenarios { anonymous, set_peer, wait }
 import server/test_db
-import ./helpers { ControlRoom, add_member, control_room, stretches, with_server }
+import ./helpers { ControlRoom, Timed, add_member, control_room, stretches, timed, with_server }
 
 with scenarios
 
@@ -229,14 +229,6 @@ test "a list that takes over a minute is stopped, and never cut short" {
       expect 60s <= list.took < 66s  // Finding who is calling takes the rest.
     }
   })
-}
-
-data Timed { reply: Reply, took: Duration }
-
-fn timed(call: fn() -> Reply) -> Timed {
-  began = Clock.now()
-  reply = call()
-  Timed { reply, took: Clock.now() - began }
 }
 
 // Asks for more lists than the server has connections, in both formats, and flags a block

@@ -2,6 +2,7 @@
 
 import error
 import json { Json }
+import tasks
 import server/db { Tx }
 import server/http { Call, Created, Staff }
 import server/repeats
@@ -42,6 +43,8 @@ fn publish_in_turn(call: Call<Staff<Text>>) -> http.Response {
     draft = call.request.compute(() => Draft.of(new.name, scope, list))
     save_once(call, key, draft)
   }) catch e {
+    // The library only does this by itself for a route that reads.
+    if tasks.cancel_reason() == :timed_out { fail error.new(504, "Publishing ran out of time.") }
     if e.status >= 500 { fail e }
     refuse_unless_repeated(call, key, e)
   }

@@ -1,6 +1,9 @@
-import server/scenarios { anonymous }
+import tasks
+import server/db
+import server/scenarios { TestClient, anonymous, set_peer, wait }
+import server/test_db
 import ./helpers {
-  Winter, add_member, publish, published_winter, refusal, release_names, set_role,
+  Winter, add_member, publish, published_winter, refusal, release_names, set_role, timed,
   unfinished_winter, with_server,
 }
 
@@ -118,5 +121,234 @@ test "a retry gets the first reply, even once the flags have changed" {
     expect refusal(publish(retrying, "winter-v3")) == "409 key_reused"
     expect refusal(publish(admin.with_header("idempotency-key", "j"), "winter-v2")) == "409 taken"
     expect release_names(admin) == ["winter-v1", "winter-v2"]
+  })
+}
+
+// ## Races and faults
+
+fn rows_of(reader: TestClient, name: Str) -> List<Text> {
+  reader.get("/releases/{name}/good-runs.csv").body.lines()[1..].map(line => copy line)
+}
+
+const winter_rows: List<Text> = ["7,1,2,2.750000", "7,4,4,1.100000", "8,1,2,5.000000"]
+
+// Block 3 was signed as bad, so a list that has it was never ready.
+test "while a flag is switched back and forth, a name is published once, and only what's signed" {
+  set_time_limit(5m)
+  with_server(() => {
+    Winter { admin, ann } = published_winter()
+    for verdict in ["bad", "good"] { _ = ann.mark(8, "calo", verdict, [(1, 1)]) }
+
+    (_, winners) = simulate(
+      only: [],
+      () => tasks.all(
+        () => {
+          for turn in 0..12 {
+            verdict = if turn % 2 == 0 { "good" } else { "bad" }
+            expect ann.mark(7, "tracking", verdict, [(3, 3)]).status() == 204
+          }
+        },
+        () => List.filled_by(6, i => {
+          replies = tasks.map_index(2, _ => publish(admin, "race-{i}"))
+          refused = replies.filter(reply => reply.status() != 201)
+          expect refused.all(reply => refusal(reply) is "409 taken" | "409 not_ready")
+          expect refused.size >= 1
+          if refused.size == 1 { some("race-{i}") } else { none }
+        }),
+      ),
+    )
+
+    names = release_names(admin)
+    expect names[1..] == winners.filter_map(name => copy name)
+    for name in names { expect rows_of(admin, name) == winter_rows }
+  })
+}
+
+test "of two requests for one name at once, the second is told it's taken, unless it's a retry" {
+  set_time_limit(5m)
+  with_server(() => {
+    admin = published_winter().admin
+    is_retry = each(false, true)
+    client = if is_retry { admin.with_header("idempotency-key", "k") } else { copy admin }
+    replies = simulate(only: [], () => tasks.map_index(2, _ => publish(client, "winter-v2")))
+      .sorted_by(reply => reply.status())
+
+    expect replies[0].status() == 201
+    expect if is_retry {
+      replies[1].body == replies[0].body
+    } else {
+      refusal(replies[1]) == "409 taken"
+    }
+
+    expect release_names(admin) == ["winter-v1", "winter-v2"]
+  })
+}
+
+test "whatever fails, a retry leaves one whole release" {
+  set_time_limit(5m)
+  with_server(() => {
+    admin = published_winter().admin
+    retrying = admin.with_header("idempotency-key", "k")
+    first = simulate(() => publish(retrying, "winter-v2"))
+
+    again = publish(retrying, "winter-v2")
+    expect again.status() == 201
+    if first.end is :status(201) { expect again.body == first.body }
+    expect release_names(admin) == ["winter-v1", "winter-v2"]
+    expect rows_of(admin, "winter-v2") == winter_rows
+  })
+}
+
+// ## Releases that take a while
+
+// Adds runs 10 to 800, which nobody needs to flag again, and publishes runs 1 to 800 as "long".
+// Then it slows the database down, so that by default their list takes about 40 s.
+fn with_slow_lists(delay: Duration = 350ms, scene: fn(Winter)) {
+  with_server(() => {
+    Winter { admin, ann } = published_winter()
+    with db.Pool = db.new_pool(), db.Db = test_db.of_scene() {
+      _ = db.execute("insert into run select number, '[1]' from generate_series(10, 800) number")
+      db.transaction(tx => {
+        tx.execute("insert into flag_sheet select number, 'calo', 1, 'b' from run where number > 8")
+        tx.execute("update flag_sheet set signed = marks where run_number > 8")
+        tx.execute("""
+          insert into sign_off (run_number, subsystem, revision, marks, signer_id, signer_name)
+          select number, 'calo', 1, 'b', {ann.id}, 'ann' from run where number > 8
+          """)
+      })
+    }
+
+    expect publish_long(admin.with_header("idempotency-key", "long"), "long") == "201"
+    set_peer("sql", :slow(delay))
+    scene(Winter { admin: admin.with_timeout(2m), ann })
+  })
+}
+
+fn publish_long(client: TestClient, name: Str) -> Text {
+  reply = publish(client, name, ["calo"], 1, 800)
+  if reply.status() == 201 { "201" } else { refusal(reply) }
+}
+
+// Runs 7 and 800 are in the first and the last batch, and both are changed between those reads.
+test "a release and its changes each show one moment, while crews go on revising" {
+  with_slow_lists(winter => {
+    Winter { admin, ann } = winter
+    (published, changes, _) = tasks.all(
+      () => timed(() => publish(admin, "slow", ["calo"], 1, 800)),
+      () => admin.get("/releases/long/changes"),
+      () => {
+        wait(8s)
+        expect ann.mark(7, "calo", "bad", [(1, 1)]).status() == 204
+        expect ann.mark(800, "calo", "good", [(1, 1)]).status() == 204
+      },
+    )
+
+    expect published.reply.status() == 201 and published.took > 35s
+    expect changes.json_at("runs") == "[]"
+    set_peer("sql", :ok)
+    expect rows_of(admin, "slow") == ["7,1,4,5.050000", "8,1,2,5.000000"]
+    expect admin.get("/releases/slow/changes").int_at("runs.size") == 2
+  })
+}
+
+test "publishing and changes are stopped after a minute, and the name stays free" {
+  with_slow_lists(delay: 700ms, winter => {
+    admin = winter.admin
+    published = timed(() => publish(admin, "slow", ["calo"], 1, 800))
+
+    // A stopped request loses its connection, and opening one takes several slow round trips.
+    expect admin.get("/releases/slow").status() == 404
+    changes = timed(() => admin.get("/releases/long/changes"))
+    for stopped in [published, changes] {
+      expect stopped.reply.status() == 504
+      expect 60s <= stopped.took < 66s  // Finding who is calling takes the rest.
+    }
+
+    set_peer("sql", :ok)
+    expect publish_long(admin, "slow") == "201"
+  })
+}
+
+test "releases share the four turns with lists, and don't keep a crew waiting" {
+  with_slow_lists(winter => {
+    Winter { admin, ann } = winter
+    alone = timed(() => ann.mark(7, "tracking", "good", [(1, 1)]))
+    paths = [
+      "/good-runs?subsystems=calo", "/releases/long/changes", "/releases/long/good-runs",
+      "/releases/long/good-runs.csv",
+    ]
+
+    _ = tasks.all(
+      () => tasks.map_index(2, i => expect publish_long(admin, "early-{i}") == "201"),
+      () => tasks.map_index(2, i => expect admin.get(paths[i]).status() == 200),
+      () => tasks.map_index(16, i => {
+        wait(3s)
+        refused = if i < 4 { refusal(admin.get(paths[i])) } else { publish_long(admin, "late-{i}") }
+        expect refused == "429 busy"
+      }),
+      () => {
+        wait(3s)
+        expect publish_long(admin.with_header("idempotency-key", "long"), "long") == "201"
+      },
+      () => {
+        wait(10s)
+        flagged = timed(() => ann.mark(7, "tracking", "bad", [(2, 2)]))
+
+        // It may have to open a connection, but doesn't wait for a list to end.
+        expect flagged.reply.status() == 204 and flagged.took < alone.took + 3s
+      },
+    )
+
+    expect release_names(admin).sorted() == ["early-0", "early-1", "long", "winter-v1"]
+  })
+}
+
+test "releases that are slow to save hold their turns, and so don't take a crew's connections" {
+  with_server(() => {
+    Winter { admin, ann } = published_winter()
+    _ = tasks.all(
+      () => with db.Pool = db.new_pool(), db.Db = test_db.of_scene() {
+        db.transaction_no_retry(tx => {
+          tx.execute("lock table release in share mode")
+          for _ in 0..8 {
+            wait(1s)
+            _ = tx.one<Int>("select 1")  // An idle transaction would be ended.
+          }
+        })
+      },
+      () => tasks.map_index(20, i => {
+        wait(1s)
+        published = timed(() => publish(admin, "rush-{i}", ["calo"]))
+        expect published.reply.status() == 201 and published.took > 5s
+      }),
+      () => {
+        wait(3s)
+        flagged = timed(() => ann.mark(7, "tracking", "good", [(3, 3)]))
+        expect flagged.reply.status() == 204 and flagged.took < 1s
+      },
+    )
+  })
+}
+
+test "a coordinator who is demoted or disabled while their list is built publishes nothing" {
+  with_slow_lists(winter => {
+    admin = winter.admin
+    cy = add_member(admin, "cy")
+    set_role(admin, cy.id, "coordinator")
+    is_demoted = each(true, false)
+    (reply, _) = tasks.all(
+      () => publish(cy.client.with_timeout(2m), "slow", ["calo"], 1, 800),
+      () => {
+        wait(8s)
+        if is_demoted {
+          set_role(admin, cy.id, "member")
+        } else {
+          expect admin.post("/accounts/{cy.id}/disable", "").status() == 204
+        }
+      },
+    )
+
+    expect reply.status() == if is_demoted { 403 } else { 401 }
+    expect admin.get("/releases/slow").status() == 404
   })
 }
