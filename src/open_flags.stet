@@ -21,20 +21,25 @@ pub fn add_routes(edit router: http.Router<Text>) {
 
 data OpenSheet is sql.Row { run_number: Int, subsystem: Text, block_count: Size, sheet: Sheet }
 
-// Each run and subsystem that has an unmarked or unsigned block. `offset 0` has Postgres count a
-// run's blocks once, and not for each subsystem. Names sort by their bytes, as they do in a list.
+// Each run and subsystem that has an unmarked or unsigned block. Counting a run's blocks is the
+// slow part, and `offset 0` has Postgres do that once, and not for each subsystem. Names sort by
+// their bytes, as they do in a list.
 fn open_sheets(scope: Scope) -> sql.Rows<OpenSheet> {
   """
-    select run.number as run_number, subsystem.name collate "C" as subsystem, blocks.block_count,
-      coalesce(revision, 0) as revision, coalesce(marks, '') as marks, coalesce(signed, '') as signed
+    select run.number as run_number, blocks.block_count, sheet.subsystem collate "C" as subsystem,
+      sheet.revision, sheet.marks, sheet.signed
     from {run_store.runs()}
-      cross join lateral (select json_array_length(run.delivered::json) as block_count offset 0) blocks
-      cross join {access.subsystems()}
-      left join {run_store.sheets()}
+    cross join lateral (select json_array_length(run.delivered::json) as block_count offset 0) blocks
+    cross join lateral (
+      select subsystem.name as subsystem, coalesce(revision, 0) as revision,
+        coalesce(marks, '') as marks, coalesce(signed, '') as signed
+      from {access.subsystems()} left join {run_store.sheets()}
         on flag_sheet.run_number = run.number and flag_sheet.subsystem = subsystem.name
+      where subsystem.name = any({scope.subsystems})
+        and (marks is null or octet_length(marks) < blocks.block_count or strpos(marks, '-') > 0
+          or marks <> signed)
+      offset 0) sheet
     where run.number between {scope.first_run} and {scope.last_run}
-      and subsystem.name = any({scope.subsystems})
-      and (marks is null or length(marks) < blocks.block_count or marks like '%-%' or marks <> signed)
     """
 }
 

@@ -30,7 +30,7 @@ data Inputs { new: NewRelease }
 const route = http.plan<http.Writes, Text, Staff<Text>>("POST /releases", [], http.taken_by<Inputs>)
 
 pub fn add_routes(edit router: http.Router<Text>) {
-  router.with(lists.limits, group => group.writes(route, publish_in_turn))
+  router.with(releases.limits, group => group.writes(route, publish_in_turn))
 }
 
 // The list is read in a snapshot, which can't conflict with a crew's revision as a transaction

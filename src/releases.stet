@@ -15,10 +15,13 @@ import ./release_store { Release }
 import ./study { check_field_names }
 import ./subsystems { Name }
 
+// A release is in memory as text too, and its changes hold two lists and all that differs.
+pub const limits = http.Options { ..lists.limits, memory: 1 << 30 }
+
 pub fn add_routes(edit router: http.Router<Text>) {
   router.read("GET /releases", list)
   router.query("GET /releases/:name", show)
-  router.with(lists.limits, group => {
+  router.with(limits, group => {
     group.read("GET /releases/:name/good-runs", show_list)
     group.read("GET /releases/:name/good-runs.csv", download)
     group.read("GET /releases/:name/changes", show_changes)

@@ -113,6 +113,51 @@ def check_largest_list(admin, ann):
             assert len(call("GET", path, token=ann)["items"]) == 100
 
 
+def check_largest_release(admin, ann):
+    def publish(name, last_run=100, expected=(201,), port=PORTS[0]):
+        body = {"name": name, "subsystems": ["part-99"], "first_run": 1, "last_run": last_run}
+        return call("POST", "/releases", body, admin, expected, port)
+
+    def sign(number):
+        revision = call("GET", f"/runs/{number}/flags/part-99", token=ann)["revision"]
+        call("POST", f"/runs/{number}/sign-offs", {"subsystem": "part-99", "revision": revision}, ann)
+
+    with timed("a full page of /open-flags"):
+        page = call("GET", "/open-flags?subsystems=part-99", token=ann)
+    assert [item["run"] for item in page["items"]] == list(range(2, 102))
+    assert publish("largest", 101, [409])["code"] == "not_ready"
+    for number in range(2, 102):
+        sign(number)
+    publish("largest", 101, [422])
+
+    query = "?subsystems=part-99&last_run=100"
+    cited = {path: call("GET", path + query, token=ann) for path in ["/good-runs", "/good-runs.csv"]}
+    with timed("publishing the largest list"):
+        assert publish("largest")["luminosity"] == cited["/good-runs"]["luminosity"]
+
+    with timed("twelve at once, on both copies"), ThreadPoolExecutor(12) as pool:
+        rush = [pool.submit(publish, f"rush-{n // 2}", 100, [201, 409], PORTS[n % 2]) for n in range(12)]
+        slowest = 0
+        while not all(request.done() for request in rush):
+            for verdict in ["bad", "good"]:
+                start = time.monotonic()
+                call("PATCH", "/runs/1/flags", {"flags": {"part-0": {verdict: single_blocks([1])}}}, ann)
+                slowest = max(slowest, time.monotonic() - start)
+    print(f"a crew's slowest revision meanwhile: {slowest:.2f} s")
+    assert sorted(request.result().get("name", "") for request in rush)[6:] == [f"rush-{n}" for n in range(6)]
+    assert len(call("GET", "/releases", token=ann)["items"]) == 7
+
+    odd, even = single_blocks(range(1, BLOCKS, 2)), single_blocks(range(2, BLOCKS + 1, 2))
+    for number in range(1, 101):
+        call("PATCH", f"/runs/{number}/flags", {"flags": {"part-99": {"good": even, "bad": odd}}}, ann)
+    with timed("the largest changes"):
+        runs = call("GET", "/releases/largest/changes", token=ann)["runs"]
+    assert len(runs) == 100 and all(run["gained"] == even and run["lost"] == odd for run in runs)
+    for path, then in cited.items():
+        with timed(f"the largest release's {path}"):
+            assert call("GET", "/releases/largest" + path, token=ann, port=PORTS[1]) == then
+
+
 def check_racing_crews(admin, ann):
     call("PUT", "/runs/200", {"blocks": [1] * 200}, admin)
 
@@ -138,9 +183,11 @@ def check_longest_removal(admin, ann):
     assert call("GET", "/good-runs?subsystems=part-0", token=ann) == before
 
 
-with server(PORTS[0]), server(PORTS[1]):
-    tokens = set_up()
-    check_largest_run(*tokens)
-    check_largest_list(*tokens)
-    check_racing_crews(*tokens)
-    check_longest_removal(*tokens)
+if __name__ == "__main__":
+    with server(PORTS[0]), server(PORTS[1]):
+        tokens = set_up()
+        check_largest_run(*tokens)
+        check_largest_list(*tokens)
+        check_largest_release(*tokens)
+        check_racing_crews(*tokens)
+        check_longest_removal(*tokens)
