@@ -121,6 +121,16 @@ pub fn GoodRunList.new() -> GoodRunList { GoodRunList {} }
 
 // A run that isn't in the list has no blocks and no luminosity.
 pub fn GoodRunList.part_for(self, run: Int) -> GoodRun {
+  claim result.run == run
+  claim every good in @runs {
+    if good.run == run { result == good }
+  }
+
+  claim @runs.has(result)
+    or (result.intervals.is_empty()
+      and result.interval_luminosities.is_empty()
+      and result.luminosity == 0)
+
   at = @runs.partition_point(good => good.run < run)
   if @runs.get(at) is some(good) and good.run == run { return good }
   GoodRun { run, intervals: [], interval_luminosities: [], luminosity: 0 }

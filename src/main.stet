@@ -48,6 +48,9 @@ claim before run_store.add_record(_, record) inside db.change {
   }
 }
 
+// No route adds a release without the checks in publishing.stet.
+claim never uses release_store.add except [publishing.publish_in_turn]
+
 // Apart from the libraries' own writes, such as to accounts, only these write to the database.
 claim never uses Db.write except [
   invitations.record,

@@ -35,7 +35,19 @@ pub fn add_routes(edit router: http.Router<Text>) {
 
 // The list is read in a snapshot, which can't conflict with a crew's revision as a transaction
 // would. It's saved in the same turn, since that holds a database connection too.
-fn publish_in_turn(call: Call<Staff<Text>>) -> http.Response {
+pub fn publish_in_turn(call: Call<Staff<Text>>) -> http.Response {
+  // The check for open flags and all of the list are from one moment, and that list is saved.
+  claim db.snapshot.calls.size <= 1
+  claim before Draft.of(name, scope, list) {
+    any list_to_publish(_, new) returned found {
+      name == new.name and scope == found.0 and identical(list, found.1)
+    }
+  }
+
+  claim before release_store.add(_, _, draft) {
+    any Draft.of returned made { identical(draft, made) }
+  }
+
   key = repeats.key_sent(call, asks_first: true)
   new = call.inputs<Inputs>().new
   lists.in_turn(() => {
@@ -51,6 +63,23 @@ fn publish_in_turn(call: Call<Staff<Text>>) -> http.Response {
 }
 
 fn list_to_publish(edit tx: Tx, new: NewRelease) -> (Scope, GoodRunList) {
+  // It's the list that was asked for, and `tx` showed no open flag in those runs and subsystems.
+  claim if succeeds {
+    result.0.first_run == new.first_run
+      and result.0.last_run == new.last_run
+      and every name: Text { result.0.subsystems.has(name) == new.subsystems.has(name) }
+  }
+
+  claim if succeeds {
+    any open_flags.has_any(_, scope) returned false { scope == result.0 }
+  }
+
+  claim if succeeds {
+    any lists.build(_, scope) returned list { scope == result.0 and identical(list, result.1) }
+  }
+
+  claim if succeeds { not result.1.runs.is_empty() }
+
   scope = scope_of(edit tx, new.subsystems, new.first_run, new.last_run)
   if release_store.find(edit tx, new.name) is not none { fail release_store.taken() }
   if open_flags.has_any(edit tx, scope) {

@@ -85,6 +85,17 @@ fn download(caller: SignedIn<Text>, request: http.Request, name: Name) -> http.R
 }
 
 fn show_changes(_: SignedIn<Text>, request: http.Request, name: Name) -> Changes {
+  // Today's list is of one moment, and for the release's own subsystems and runs.
+  claim db.snapshot.calls.size <= 1
+  claim before lists.build(_, scope) {
+    any release_store.load(_, asked) returned loaded {
+      asked == name
+        and scope.subsystems == loaded.release.subsystems
+        and scope.first_run == loaded.release.first_run
+        and scope.last_run == loaded.release.last_run
+    }
+  }
+
   check_no_query(request)
   lists.in_turn(() => {
     (loaded, today) = db.snapshot(tx => {
