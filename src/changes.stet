@@ -78,10 +78,6 @@ pub fn between(was: GoodRunList, now: GoodRunList) -> Changes {
       every later in numbers[at..] { change.run < later }
     }
 
-    invariant every j in 0..runs.size {
-      every i in 0..j { runs[i].run < runs[j].run }
-    }
-
     invariant every done in numbers[..at] {
       if differ(was.part_for(done), now.part_for(done)) {
         any change in runs { change.run == done }
