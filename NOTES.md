@@ -35,6 +35,8 @@ None.
 - Each server builds four lists at a time, which includes publishing a release and reading its list or its changes. A request that has waited 30 s for its turn gets 429.
 - A release's moment is just before its `published_at`. Crews aren't held up while it's saved, so a flag that's revised in between shows in its changes.
 - Only recorded runs can be open, so a number in a release's range that nobody has recorded doesn't stop it. A run that's recorded later shows in its changes once it has a good block.
+- `/open-flags` doesn't wait for a turn, but is stopped after 60 s as a list is. It sorts names by their bytes.
+- Publishing that runs out of time gets 504, and may have been saved if that was just at its end. A retry with its `idempotency-key` waits for a turn too, but gets the first reply in place of 429.
 - A list whose blocks all delivered 0 isn't empty, and can be published.
 - A release's changes get 422 while today's list is over a list's limits. Its own list can still be read.
 - A coordinator or the admin manages only accounts of a lower role, and can give roles up to their own. Neither may flag or sign without being on the crew.

@@ -1,6 +1,6 @@
 # Good Run List Builder
 
-An HTTP service on Postgres. Shift crews mark each luminosity block of a run good or bad for their subsystem, and sign their flags off at handover. Analysts name the subsystems that they need, and get the merged intervals that are good for all of them, with the delivered luminosity.
+An HTTP service on Postgres. Shift crews mark each luminosity block of a run good or bad for their subsystem, and sign their flags off at handover. Analysts name the subsystems that they need, and get the merged intervals that are good for all of them, with the delivered luminosity. A coordinator can publish a list as a release, for a paper to cite.
 
 ## Running it
 It needs Postgres 14 or later. Build it with `stet build`, and start it on an empty database:
@@ -31,6 +31,23 @@ The last call prints:
     7,1,2,2.750000
     7,4,5,2.000000
 
+## Publishing a release
+See what's still unmarked or unsigned, and once nothing is, publish the list under a name:
+
+    call $admin GET '/open-flags?subsystems=tracking&first_run=6&last_run=8'
+    call $admin POST /releases --json '{"name": "winter-v1", "subsystems": ["tracking"], "first_run": 6, "last_run": 8}'
+    call $ann GET /releases/winter-v1/good-runs.csv
+    call $ann GET /releases/winter-v1/changes
+
+All four fields are required, and the name is spelled like a subsystem's. It gets 409 `taken` if a release has that name, or else `not_ready` if any of those flags is open, or else `empty_list` if the list has no block.
+
+A release never changes and can't be deleted, so mend a mistake by publishing another. Its runs can still be revised and corrected, and its changes compare it with today's list, signed or not:
+
+    {"was": 8.85, "now": 8.55, "runs": [{"run": 7, "was": 3.85, "now": 3.55,
+      "gained": [{"first": 3, "last": 3}], "lost": [{"first": 1, "last": 1}]}]}
+
+`was` and `now` are luminosities, and 0 for a run that isn't in that list. A run is shown if its intervals or any interval's luminosity differ, so a correction can show one with nothing gained or lost.
+
 ## When an admin leaves, or their password is lost or stolen
 No route can disable or demote an admin. Instead, start a copy of the server with their id in `REMOVE_ADMINS`, which takes one or more ids with commas between them, and no spaces. `GET /accounts` shows the ids, and so does `select id, name from st_member` if nobody can sign in.
 
@@ -47,7 +64,7 @@ Before it serves a request, each of those admins becomes a disabled member. Thei
 A listed account that isn't an admin is left alone, so the setting may stay. But take an id out before you make that account an admin again, or the next start removes them.
 
 ## Routes
-Every account may read runs, flags and lists, so an analyst is a member who is on no crew. Blocks are numbered from 1, and an interval includes both of its ends.
+Every account may read runs, flags, lists and releases, so an analyst is a member who is on no crew. Blocks are numbered from 1, and an interval includes both of its ends.
 
 | Route | Who | What it does |
 |-|-|-|
@@ -67,10 +84,14 @@ Every account may read runs, flags and lists, so an analyst is a member who is o
 | `POST /runs/:number/sign-offs` | The crew | Signs a `subsystem`'s unsigned flags, or gets 409 if they've changed since that `revision` |
 | `GET /runs/:number/sign-offs` | Members | Shows who signed which flags, and when |
 | `GET /good-runs`, `/good-runs.csv` | Members | The list for `subsystems=a,b`, with an optional `first_run` and `last_run`. The JSON has a luminosity for each interval, each run and the whole list |
+| `GET /open-flags` | Members | Takes a list's query. Shows each recorded `run` and named `subsystem` that has `unmarked` or `unsigned` blocks, even if its crew never touched the run |
+| `POST /releases` | Coordinators | Freezes the list for `subsystems` from `first_run` to `last_run`, under a `name` |
+| `GET /releases`, `/releases/:name` | Members | Shows what was published, by whom and when, oldest first |
+| `GET /releases/:name/good-runs`, `…/good-runs.csv`, `…/changes` | Members | The frozen list, or how today's differs from it. These take no query |
 
-Accounts, runs, unsigned flags and sign-offs come in pages of up to 100. Pass a page's `next` as `after`. To retry a revision or a sign-off safely, send it with an `idempotency-key` header.
+Accounts, runs, unsigned flags, open flags, sign-offs and releases come in pages of up to 100. Pass a page's `next` as `after`. To retry a revision, a sign-off or a release safely, send it with an `idempotency-key` header.
 
-Luminosity is an exact decimal with six places, in whichever one unit the experiment uses, and up to 1,000,000 for a block. There can be 100 subsystems, and 10,000 blocks in a run. A revision can be up to 1 MiB, which is about 35,000 intervals. A list of over 500,000 intervals, or with a total over about 9 trillion, gets 422, so ask for it in ranges of runs. One that isn't ready in 60 s, counting its wait for a turn, gets 504. A list of 5,000 runs, with 2,000 blocks and 15 subsystems each, takes about 2 s.
+Luminosity is an exact decimal with six places, in whichever one unit the experiment uses, and up to 1,000,000 for a block. There can be 100 subsystems, and 10,000 blocks in a run. A revision can be up to 1 MiB, which is about 35,000 intervals. A list of over 500,000 intervals, or with a total over about 9 trillion, gets 422, so ask for it in ranges of runs. One that isn't ready in 60 s, counting its wait for a turn, gets 504. A list of 5,000 runs, with 2,000 blocks and 15 subsystems each, takes about 2 s. Publishing, a release's list and its changes have the same limits, and publishing takes about a third longer than the list. The changes of a release with 500,000 runs can take over 256 MiB of memory, so each of those requests may use 1 GiB.
 
 ## What's checked
 ### Proved
@@ -82,6 +103,19 @@ Luminosity is an exact decimal with six places, in whichever one unit the experi
 - The JSON's records show that list, and the CSV has one line for each of its intervals.
 
 That a list has each run once, and in order, is checked on every call. These proofs take the rows as they come, and that the SQL returns the right ones is only tested. So are reading the query string and writing the bytes of the reply.
+
+**Publishing,** up to the point where the list is written out to be saved:
+- A release is made from the list for the subsystems and runs that were asked for, which has a block. That's read in one snapshot, in which the search for open flags found none.
+- No other route adds a release.
+
+What that search finds, and that a release's list reads back as it was saved, are only tested.
+
+**A release's changes,** given its list and today's:
+- Taking `lost` from the release and adding `gained` gives exactly the blocks of today's list. `gained` has just the blocks that only today's list has, and `lost` those that only the release has. Each is sorted, and no two of its intervals touch.
+- A run is shown exactly when its intervals or their luminosities differ, once and in order. `was` and `now` are the two lists' luminosities.
+- Today's list is read in one snapshot, for the release's own subsystems and runs.
+
+That the route compares those two lists, and sends the result, is only tested.
 
 **Revisions and sign-offs,** on a run as it was loaded:
 - A revision is accepted exactly when the run exists, the caller is on each crew and each interval is in the run. It then sets just the flags that it names, and otherwise changes nothing.
@@ -100,20 +134,22 @@ These proofs stop at the SQL. Signing in, looking up a caller's name and crews, 
 
 ### Checked at run time
 The database refuses these, from this program or another:
-- An update, a delete or a `TRUNCATE` of sign-offs.
+- An update, a delete or a `TRUNCATE` of sign-offs or releases.
+- A second release with the same name.
 - A sign-off whose signer isn't on that crew as it's made, or has another name.
 - A sign-off that isn't for the current revision, or has a flag that isn't then signed.
 - A change to what's signed without a sign-off that names just those blocks.
 - A change to flags that doesn't raise their revision, including deleting them or moving them to another run or subsystem.
 
-These are triggers, so the database's owner can still drop or disable them, or drop the table. They can't tell which member of a crew another program acts for.
+These are triggers, so the database's owner can still drop or disable them, or drop the table. They can't tell which member of a crew another program acts for, and don't check a release that another program adds.
 
 ### Only tested
-- A plain model of the spec is compared with the whole server, after drawn corrections, revisions, sign-offs and changes of crew in three runs. That covers every interval and luminosity in both formats, ranges of runs, what's left to sign and who signed what.
-- A revision or a sign-off is saved as one unit through races, retries and crashes.
-- A list of many runs shows one moment, while their flags and luminosities are changed.
-- Four lists are built at a time, one that has waited 30 s gets 429, one that takes 60 s gets 504, and a crew isn't kept waiting by them.
+- A plain model of the spec is compared with the whole server, after drawn corrections, revisions, sign-offs and changes of crew in three runs. That covers every interval and luminosity in both formats, ranges of runs, what's left to sign, open flags and who signed what. Another run of it covers which releases are refused, and the lists and changes of the rest.
+- A revision, a sign-off or a release is saved as one unit through races, retries and crashes.
+- A list of many runs shows one moment, while their flags and luminosities are changed. So do a release and its changes, while flags are.
+- A release gives the same record, JSON and CSV after its runs are revised and corrected, and its publisher is removed.
+- Four lists are built at a time, one that has waited 30 s gets 429, one that takes 60 s gets 504, and a crew isn't kept waiting by them. Releases share those turns, and hold one until they're saved.
 - Who may call each route, and the rules for accounts, sign-ins and invitations, including that a code ends when its inviter is disabled or demoted. Passwords, tokens and codes aren't stored or logged as text.
 - A removed admin's password, tokens and codes stop working, on every copy, through races and crashes. Enabling them gives back only the password. Their flags, sign-offs and the lists stay as they were.
 - The health check gets 503 within 3 s while the database is down or hangs, and 200 once it's back.
-- test/largest.py runs the largest run and list through two copies of the built server, and starts a third with the longest `REMOVE_ADMINS`.
+- test/largest.py runs the largest run, list and release through two copies of the built server, and starts a third with the longest `REMOVE_ADMINS`. slow/most_runs.py, which the gate doesn't run, publishes and compares a list of 500,000 runs.
