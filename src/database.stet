@@ -183,9 +183,8 @@ pub Migrations is db.Schema {
           luminosity numeric not null,
           publisher_id text not null references st_member,
           publisher_name text not null,
-          published_at timestamptz not null default now(),
+          published_at timestamptz not null default clock_timestamp(),
           runs text not null);
-        create index release_by_age on release (published_at, id);
         create function refuse_release_change() returns trigger language plpgsql as $$
           begin raise exception 'a release may not be changed or deleted'; end $$;
         create trigger release_never_changes before update or delete or truncate on release

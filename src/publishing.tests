@@ -1,6 +1,6 @@
 import tasks
 import server/db
-import server/scenarios { TestClient, anonymous, set_peer, wait }
+import server/scenarios { TestClient, anonymous, move_clock, set_peer, wait }
 import server/test_db
 import ./helpers {
   Winter, add_member, publish, published_winter, refusal, release_names, set_role, timed,
@@ -120,6 +120,15 @@ test "a retry gets the first reply, even once the flags have changed" {
     expect again.status() == 201 and again.body == first.body
     expect refusal(publish(retrying, "winter-v3")) == "409 key_reused"
     expect refusal(publish(admin.with_header("idempotency-key", "j"), "winter-v2")) == "409 taken"
+    expect release_names(admin) == ["winter-v1", "winter-v2"]
+  })
+}
+
+test "releases are listed in the order that they were published, even if the clock is set back" {
+  with_server(() => {
+    admin = published_winter().admin
+    move_clock(-1h)
+    expect publish(admin, "winter-v2").text_at("published_at").starts_with("2027-03-01T08:0")
     expect release_names(admin) == ["winter-v1", "winter-v2"]
   })
 }

@@ -60,7 +60,7 @@ pub fn view_of(release: Release) -> ReleaseView {
 }
 
 fn list(_: SignedIn<Text>, paging: owned.Wanted<100>) -> Page<ReleaseView> {
-  page = db.page<Release>(access.releases(), "published_at, id", paging.page())
+  page = db.page<Release>(access.releases(), "id", paging.page())
   Page { items: page.items.map(view_of), next: page.next }
 }
 
