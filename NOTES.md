@@ -1,7 +1,7 @@
 # Notes
 
 ## Open questions
-None.
+Should a run be able to lose a block that a crew has flagged? The ticket on shortening makes no exception for one, but doesn't name rules 5 to 7, so they win, and that recording still gets 409 `fewer_blocks`. Dropping the block would erase a crew's flag on a coordinator's word (5), under a `revision` that a signer has already looked at (6). If the flag was signed, the sign-offs would no longer give what counts as signed (7). So a run whose extra blocks have been flagged, even as bad, keeps them up to the last such flag. Allowing it would take a way for a crew to withdraw a flag and sign for that, or an exception to those rules.
 
 ## Rules that must always hold
 1. A block is in my list exactly when every subsystem that I asked for has marked it good. A block that's bad or unmarked for one of them is never in it.
@@ -19,6 +19,8 @@ None.
 13. A release is the list of one moment, at which every block in its range was marked and signed for each of its subsystems.
 14. Taking `lost` from a release and adding `gained` gives exactly the blocks of today's list.
 15. A release is saved whole or not at all, no two have one name, and a refusal leaves its name free.
+16. A run has just the blocks of the last recording that was accepted, and today's flags and lists never show a block past its end.
+17. Shortening a run leaves the flags of the blocks that stay as they were, signed or not.
 
 ## Other rules
 - If a revision has a block as both good and bad for one subsystem, it's bad. Between revisions, the later one wins.
@@ -29,13 +31,13 @@ None.
 - A flag that's changed back to what was last signed counts as signed again.
 - Any member of a crew may sign its flags, whoever set them. Who set a flag isn't recorded.
 - A revision that has begun may be saved just after its author is taken off the crew.
-- A run can gain blocks, which start unmarked, but can't lose any. Correcting its luminosity leaves its flags and sign-offs alone.
+- A run can gain blocks, which start unmarked even if it once had them. It can lose those after the last one that any subsystem has flagged, and a recording that would drop more is refused whole, even from a coordinator who is on that crew. Recording a run leaves its flags, their revisions and its sign-offs alone.
 - Runs and subsystems are never deleted or renamed. Accounts are disabled and never deleted, since sign-offs name them.
 - A list has to name at least one subsystem, and an unknown name is refused. So is a query with an unknown or empty field, which would otherwise widen the list. A run with no good block is left out.
-- Each server builds four lists at a time, which includes publishing a release and reading its list or its changes. A request that has waited 30 s for its turn gets 429.
+- Each server builds four lists at a time, which includes a page of `/open-flags`, publishing a release and reading its list or its changes. A request that has waited 30 s for its turn gets 429.
 - A release's moment is just before its `published_at`. Crews aren't held up while it's saved, so a flag that's revised in between shows in its changes.
 - Only recorded runs can be open, so a number in a release's range that nobody has recorded doesn't stop it. A run that's recorded later shows in its changes once it has a good block.
-- `/open-flags` doesn't wait for a turn, but is stopped after 60 s as a list is. It sorts names by their bytes.
+- `/open-flags` gets 504 after 60 s, as a list does. It sorts names by their bytes.
 - Publishing that runs out of time gets 504, and may have been saved if that was just at its end. A retry with its `idempotency-key` waits for a turn too, but gets the first reply in place of 429.
 - A list whose blocks all delivered 0 isn't empty, and can be published.
 - A release's changes get 422 while today's list is over a list's limits. Its own list can still be read.
