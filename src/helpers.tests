@@ -141,6 +141,33 @@ pub fn published_winter() -> Winter {
   winter
 }
 
+// Ann is on the crews of tracking and calo.
+pub data Spring { admin: TestClient, ann: Person }
+
+// Run 7 has five blocks, of which only the first three are real. Both crews have marked and signed
+// those, at revision 1, and calo found block 2 bad.
+pub fn too_long_spring() -> Spring {
+  admin = signed_in("admin")
+  for name in ["tracking", "calo"] { expect add_subsystem(admin, name).status() == 201 }
+  ann = add_shifter(admin, "ann", ["tracking", "calo"])
+  expect admin.put("/runs/7", `{"blocks":[1.5,1.25,1.2,1.1,0.9]}`).status() == 204
+
+  _ = ann.mark(7, "tracking", "good", [(1, 3)])
+  _ = ann.client.patch(
+    "/runs/7/flags",
+    `{"flags":{"calo":{"good":[{"first":1,"last":3}],"bad":[{"first":2,"last":2}]}}}`,
+  )
+
+  for subsystem in ["tracking", "calo"] { expect ann.sign_off(7, subsystem, 1).status() == 201 }
+  Spring { admin, ann }
+}
+
+// The items of /open-flags when all that both crews have left in run 7 is to mark these blocks.
+pub fn left_to_mark(first: Int, last: Int) -> Text {
+  rest = `"unmarked":` + stretches([(first, last)]) + `,"unsigned":{"good":[],"bad":[]}}`
+  `[{"run":7,"subsystem":"calo",` + rest + `,{"run":7,"subsystem":"tracking",` + rest + "]"
+}
+
 pub fn release_names(reader: TestClient) -> List<Text> {
   page = reader.get("/releases")
   List.filled_by(page.int_at("items.size"), i => page.text_at("items.{i}.name"))

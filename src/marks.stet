@@ -16,6 +16,15 @@ pub fn Marks.at(self, block: Int) -> Mark {
   if 1 <= block <= @by_block.size { @by_block[block - 1] } else { :unmarked }
 }
 
+// Returns the last block that's good or bad, or 0 if none is.
+pub fn Marks.last_marked(self) -> Size {
+  claim result == 0 or @at(result) != :unmarked
+  claim every block: Int { block <= result or @at(block) == :unmarked }
+
+  at = @by_block.find_last_where(mark => mark != :unmarked) else return 0
+  at + 1
+}
+
 // Gives the blocks in `stretches` this mark.
 pub fn Marks.set(edit self, stretches: [Interval], mark: Mark) {
   require every stretch in stretches { 1 <= stretch.first <= stretch.last }

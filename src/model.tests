@@ -95,7 +95,9 @@ fn Model.apply(edit self, step: Step) -> Int {
   match step {
     :record(which, amounts) => {
       edit run = @runs[Int(which)]
-      if amounts.count < run.amounts.size { return 409 }
+
+      // Only its crew changes a flag, so a block that has one isn't dropped.
+      if run.flags.any(flags => flags.any((block, _) => block > amounts.count)) { return 409 }
       run.amounts = amounts.all[..amounts.count].map(amount => Int(amount))
       204
     }

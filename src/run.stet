@@ -41,15 +41,38 @@ pub fn Run.block_count(self) -> Size {
   @blocks?.delivered.value.size else 0
 }
 
-// Records the run, adds blocks to it, or corrects their luminosity.
+// No subsystem has flagged a block after `last`.
+pub spec fn Run.flags_end_by(self, last: Int) -> Bool {
+  every subsystem: Text {
+    every block: Int { block <= last or @mark(subsystem, block) == :unmarked }
+  }
+}
+
+fn Run.last_flagged(self) -> Size {
+  claim every last: Size { @flags_end_by(last) == (result <= last) }
+
+  var latest: Size = 0
+  for _, sheet in @sheets { latest = max(latest, sheet.marks.last_marked()) }
+  latest
+}
+
+// Records the run, adds or drops blocks at its end, or corrects their luminosity. A block that has
+// a flag stays, since that flag is its crew's and a sign-off may name it.
 pub fn Run.record(edit self, delivered: Delivered) {
-  claim fails == (delivered.size < (old self).block_count())
+  claim succeeds
+    == (delivered.size >= (old self).block_count() or (old self).flags_end_by(delivered.size))
   claim if succeeds {
     @blocks is some(blocks) and blocks.delivered.value == delivered
   }
 
-  if delivered.size < @block_count() {
-    fail error.conflict("A run can't lose blocks, since flags name them.", code: "fewer_blocks")
+  claim if fails { identical(self, old self) }
+  claim identical(@sheets, old @sheets)
+
+  if delivered.size < @block_count() and delivered.size < @last_flagged() {
+    fail error.conflict(
+      "The run can't end before block {@last_flagged()}, since a crew has flagged it.",
+      code: "fewer_blocks",
+    )
   }
 
   @blocks = Blocks { delivered: json.AsText(delivered) }

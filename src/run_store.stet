@@ -178,8 +178,13 @@ fn keep_rules<T: Owned>(
   crews: Set<Text>,
   change: pure fn(edit Run, Set<Text>) -> T fails error.Error,
 ) -> T {
-  // A run never loses a block.
-  claim if succeeds { run.block_count() >= (old run).block_count() }
+  // A run that's been recorded keeps at least one block.
+  claim if succeeds and (old run).block_count() >= 1 { run.block_count() >= 1 }
+
+  // No flag is left past a run's end, where it would be shown, or come back if the run grew again.
+  claim if succeeds and (old run).flags_end_by((old run).block_count()) {
+    run.flags_end_by(run.block_count())
+  }
 
   // Only a subsystem's crew changes its sheet.
   claim every subsystem: Text {
