@@ -26,6 +26,8 @@ type Millionths = Int where 0 <= it <= 1_000_000_000
 // A run's blocks, which are the first `count` of these.
 data Amounts { count: BlockCount, all: [Millionths; 6] }
 
+fn Amounts.blocks(self) -> List<Int> { @all[..@count].map(amount => Int(amount)) }
+
 data Verdict { subsystem: Subsystem, is_good: Bool, one_end: Block, other_end: Block }
 type Verdicts = List<Verdict> where 1 <= it.size <= 3
 
@@ -93,14 +95,7 @@ fn Verdict.stretch(self) -> Stretch {
 // Takes the step, and returns the status that the server should answer with.
 fn Model.apply(edit self, step: Step) -> Int {
   match step {
-    :record(which, amounts) => {
-      edit run = @runs[Int(which)]
-
-      // Only its crew changes a flag, so a block that has one isn't dropped.
-      if run.flags.any(flags => flags.any((block, _) => block > amounts.count)) { return 409 }
-      run.amounts = amounts.all[..amounts.count].map(amount => Int(amount))
-      204
-    }
+    :record(which, amounts) => @record(which, amounts.blocks())
     :revise(who, which, verdicts) => @revise(who, which, verdicts)
     :sign(who, which, subsystem) => {
       if not @seats.has((who, subsystem)) { return 403 }
@@ -122,6 +117,15 @@ fn Model.apply(edit self, step: Step) -> Int {
       204
     }
   }
+}
+
+fn Model.record(edit self, which: WhichRun, amounts: [Int]) -> Int {
+  edit run = @runs[Int(which)]
+
+  // Only its crew changes a flag, so a block that has one isn't dropped.
+  if run.flags.any(flags => flags.any((block, _) => block > amounts.size)) { return 409 }
+  run.amounts = amounts
+  204
 }
 
 fn Model.revise(edit self, who: Who, which: WhichRun, verdicts: [Verdict]) -> Int {
@@ -161,12 +165,13 @@ fn ControlRoom.person(self, who: Who) -> Person {
   if who == :ann { @ann } else { @bo }
 }
 
+fn ControlRoom.record(self, which: WhichRun, amounts: [Int]) -> Reply {
+  @admin.put("/runs/{which.number}", `{"blocks":[` + amounts.map(decimal).join(",") + "]}")
+}
+
 fn ControlRoom.send(self, model: Model, step: Step) -> Reply {
   match step {
-    :record(which, amounts) => @admin.put(
-      "/runs/{which.number}",
-      `{"blocks":[` + amounts.all[..amounts.count].map(amount => decimal(amount)).join(",") + "]}",
-    )
+    :record(which, amounts) => @record(which, amounts.blocks())
     :revise(who, which, verdicts) => {
       var flags = Map<Text, Stretches>()
       for verdict in verdicts.sorted_by(verdict => Int(verdict.subsystem)) {
@@ -350,6 +355,44 @@ test "lists, flags and sign-offs agree with a plain model" (
     for subsystem in Subsystem.all { model.check_flags(room.admin, subsystem) }
     for which in WhichRun.all { model.check_records(room, which) }
     for which in WhichRun.all { model.check_open_flags(room.admin, which) }
+  })
+}
+
+// ## Shortening
+
+// A crew may flag a block, and may sign, before the run is recorded again with `count` blocks.
+data Resizing { verdict: Verdict?, signs: Bool, count: Block }
+
+test "a run that shrinks and grows agrees with a plain model" (rounds: [Resizing; 6]) {
+  set_time_limit(5m)
+  with_server(() => {
+    room = control_room()
+    var model = Model.new()
+    for which in WhichRun.all {
+      model.play(room, [:record(which, Amounts { count: 4, all: [1, 20, 300, 4_000, 0, 0] })])
+    }
+
+    for i, round in rounds {
+      if round.verdict is some(verdict) {
+        model.play(room, [:revise(:bo, :early, [verdict])])
+        if round.signs { model.play(room, [:sign(:bo, :early, verdict.subsystem)]) }
+      }
+
+      amounts = List.filled_by(round.count, at => (i + 1) * 10.pow(at))
+      status = room.record(:early, amounts).status()
+      expect status == model.record(:early, amounts)
+      expect room.admin.get("/runs/7").json_at("blocks")
+        == "[{model.runs[0].amounts.map(decimal).join(",")}]"
+
+      for subsystem in Subsystem.all {
+        model.check_flags(room.admin, subsystem)
+        model.check_list(room.admin, [subsystem], 1, 100)
+      }
+
+      model.check_open_flags(room.admin, :early)
+    }
+
+    model.check_records(room, :early)
   })
 }
 

@@ -1,3 +1,4 @@
+import tasks
 import server/scenarios { TestClient, start }
 import ./helpers {
   Spring, add_member, left_to_mark, publish, refusal, signed_in, stretches, too_long_spring,
@@ -153,5 +154,40 @@ test "a block that any crew has flagged isn't dropped, signed or not, and nothin
     }
 
     expect admin.put("/runs/7", `{"blocks":[9,9,9,9]}`).status() == 204
+  })
+}
+
+test "of a shortening and a flag for a block that it drops, just one is saved" {
+  set_time_limit(5m)
+  with_server(() => {
+    Spring { admin, ann } = too_long_spring()
+    (shortened, flagged) = simulate(
+      only: [],
+      () => tasks.all(
+        () => admin.put("/runs/7", real_blocks).status(),
+        () => ann.mark(7, "tracking", "good", [(4, 4)]).status(),
+      ),
+    )
+
+    expect (shortened, flagged) is (204, 400) | (409, 204)
+    (block_count, last_good) = if shortened == 204 { (3, 3) } else { (5, 4) }
+    expect admin.get("/runs/7").int_at("blocks.size") == block_count
+    expect admin.get("/runs/7/flags/tracking").json_at("good") == stretches([(1, last_good)])
+  })
+}
+
+test "whatever fails, a retry of a shortening doesn't undo a later recording" {
+  set_time_limit(5m)
+  with_server(() => {
+    admin = too_long_spring().admin
+    before = shown(admin)
+    retrying = admin.with_header("idempotency-key", "k")
+    _ = simulate(() => retrying.put("/runs/7", real_blocks))
+
+    expect retrying.put("/runs/7", real_blocks).status() == 204
+    expect open_flags(admin) == "[]"
+    expect admin.put("/runs/7", `{"blocks":[1.5,1.25,1.2,1.1,0.9]}`).status() == 204
+    expect retrying.put("/runs/7", real_blocks).status() == 204
+    expect shown(admin) == before
   })
 }
