@@ -16,7 +16,7 @@ import ./study { Scope, Study, check_field_names }
 
 pub fn add_routes(edit router: http.Router<Text>) {
   // A page may have to look through every run that a list would, and show as many intervals.
-  router.with(lists.limits, group => { group.query("GET /open-flags", list) })
+  router.with(lists.limits, group => { group.read("GET /open-flags", list) })
 }
 
 data OpenSheet is sql.Row { run_number: Int, subsystem: Text, block_count: Size, sheet: Sheet }
@@ -51,7 +51,6 @@ data OpenFlags is Json { run: Int, subsystem: Text, unmarked: List<Interval>, un
 
 fn list(
   _: SignedIn<Text>,
-  edit tx: Tx,
   request: http.Request,
   study: Study,
   paging: owned.Wanted<100>,
@@ -62,8 +61,11 @@ fn list(
     "Open flags take only subsystems, first_run, last_run, after and limit.",
   )
 
-  rows = open_sheets(study.scope(edit tx))
-  page = tx.page<OpenSheet>(rows, "run_number, subsystem", paging.page())
+  page = lists.in_turn(() => db.snapshot(tx => {
+    rows = open_sheets(study.scope(edit tx))
+    tx.page<OpenSheet>(rows, "run_number, subsystem", paging.page())
+  }))
+
   items = page.items.map(open => {
     shown = flags.view_of(open.sheet, open.block_count)
     OpenFlags {

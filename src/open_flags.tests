@@ -1,5 +1,11 @@
-import server/scenarios { Reply, anonymous }
-import ./helpers { Winter, add_member, stretches, unfinished_winter, with_server }
+import tasks
+import server/db
+import server/scenarios { Reply, anonymous, set_peer, wait }
+import server/test_db
+import ./helpers {
+  Spring, Winter, add_member, left_to_mark, refusal, stretches, timed, too_long_spring,
+  unfinished_winter, with_server,
+}
 
 with scenarios
 
@@ -65,5 +71,79 @@ test "open flags come in pages, by run and then by name" {
     // A page can end between two subsystems of one run.
     next = admin.get("{path}&limit=3").text_at("next")
     expect places(admin.get("{path}&limit=2&after={next}")) == ["100 tracking", "101 calo"]
+  })
+}
+
+// ## Taking turns
+
+const run_7 = "/open-flags?subsystems=tracking,calo&first_run=7&last_run=7"
+
+test "open flags wait up to 30 s for one of the lists' four turns, and a crew doesn't" {
+  with_server(() => {
+    Spring { admin, ann } = too_long_spring()
+    with db.Pool = db.new_pool(), db.Db = test_db.of_scene() {
+      _ = db.execute("insert into run select number, '[1]' from generate_series(8, 800) number")
+    }
+
+    set_peer("sql", :slow(350ms))  // A list now takes about 40 s.
+    analyst = admin.with_timeout(2m)
+    alone = timed(() => ann.mark(8, "tracking", "good", [(1, 1)]))
+    _ = tasks.all(
+      () => tasks.map_index(
+        4,
+        _ => expect analyst.get("/good-runs?subsystems=calo").status() == 200,
+      ),
+      () => {
+        wait(3s)
+        early = timed(() => analyst.get(run_7))
+        expect refusal(early.reply) == "429 busy"
+        expect 30s <= early.took < 33s  // Finding who is calling takes the rest.
+      },
+      () => {
+        wait(20s)
+        late = timed(() => analyst.get(run_7))
+        expect late.reply.json_at("items") == left_to_mark(4, 5) and late.took > 15s
+      },
+      () => {
+        wait(10s)
+        flagged = timed(() => ann.mark(8, "tracking", "bad", [(1, 1)]))
+
+        // It may have to open a connection, but doesn't wait for a list to end.
+        expect flagged.reply.status() == 204 and flagged.took < alone.took + 3s
+      },
+    )
+  })
+}
+
+// Another program's lock holds up open flags for 70 s, and not a crew's revision.
+test "open flags hold their turns, leave a crew its connections, and are stopped after a minute" {
+  with_server(() => {
+    Spring { admin, ann } = too_long_spring()
+    analyst = admin.with_timeout(2m)
+    (_, replies, _) = tasks.all(
+      () => with db.Pool = db.new_pool(), db.Db = test_db.of_scene() {
+        db.transaction_no_retry(tx => {
+          tx.execute("lock table subsystem")
+          for _ in 0..70 {
+            wait(1s)
+            _ = tx.one<Int>("select 1")  // An idle transaction would be ended.
+          }
+        })
+      },
+      () => tasks.map_index(60, _ => {
+        wait(1s)
+        timed(() => analyst.get(run_7))
+      }),
+      () => {
+        wait(3s)
+        flagged = timed(() => ann.mark(7, "tracking", "bad", [(1, 1)]))
+        expect flagged.reply.status() == 204 and flagged.took < 1s
+        expect refusal(analyst.get("/good-runs?subsystems=calo")) == "429 busy"
+      },
+    )
+
+    expect replies.count(call => call.reply.status() == 504 and 60s <= call.took < 61s) == 4
+    expect replies.count(call => call.reply.status() == 429 and 30s <= call.took < 31s) == 56
+    expect analyst.get(run_7).status() == 200
   })
 }
