@@ -7,10 +7,12 @@ import os
 import pathlib
 import subprocess
 import sys
+import time
+from concurrent.futures import ThreadPoolExecutor
 
 sys.dont_write_bytecode = True
 sys.path.append(str(pathlib.Path(__file__).resolve().parent.parent / "test"))
-from largest import PORTS, SUBSYSTEMS, call, server, set_up, timed
+from largest import PORTS, SUBSYSTEMS, call, server, set_up, single_blocks, timed
 
 
 def sql(statements):
@@ -51,9 +53,24 @@ def check_release(token, name, first, last, subsystems):
         assert call("GET", f"/releases/{name}/changes", token=token)["runs"] == []
 
 
+def check_rush_for_open_flags(ann):
+    path = f"/open-flags?subsystems={','.join(SUBSYSTEMS[:15])}&last_run=2000"
+    with timed("sixty calls for open flags over 2,000 runs"), ThreadPoolExecutor(60) as pool:
+        rush = [pool.submit(call, "GET", path, None, ann) for _ in range(60)]
+        slowest = 0
+        while not all(request.done() for request in rush):
+            for verdict in ["bad", "good"]:
+                start = time.monotonic()
+                call("PATCH", "/runs/1/flags", {"flags": {"part-99": {verdict: single_blocks([1])}}}, ann)
+                slowest = max(slowest, time.monotonic() - start)
+    print(f"a crew's slowest revision meanwhile: {slowest:.2f} s", flush=True)
+    assert all(request.result()["items"] == [] for request in rush) and slowest < 1
+
+
 with server(PORTS[0]):
-    admin, _ = set_up()
+    admin, ann = set_up()
     add_signed_runs(1, 5_000, SUBSYSTEMS[:15], "g" * 2_000)
+    check_rush_for_open_flags(ann)
     check_release(admin, "usual", 1, 5_000, SUBSYSTEMS[:15])
 
     # Each of these runs has one interval, and the longest number.

@@ -171,6 +171,36 @@ def check_racing_crews(admin, ann):
     assert found["runs"][0]["intervals"] == [{"first": 1, "last": 200, "luminosity": 200}]
 
 
+def check_largest_shortening(admin, ann):
+    def record(count, expected=(204,)):
+        call("PUT", "/runs/201", {"blocks": [999_999.999999] * count}, admin, expected)
+
+    record(BLOCKS)
+    all_but_one = {"first": 1, "last": BLOCKS - 1}
+    call("PATCH", "/runs/201/flags", {"flags": {s: {"good": [all_but_one]} for s in SUBSYSTEMS}}, ann)
+    with timed("shortening a run that every subsystem has flagged"):
+        record(BLOCKS - 1)
+    record(BLOCKS - 2, [409])
+    page = call("GET", "/open-flags?first_run=201&subsystems=" + ",".join(SUBSYSTEMS), token=ann)
+    assert [(i["unmarked"], i["unsigned"]["good"]) for i in page["items"]] == [([], [all_but_one])] * 100
+
+
+def check_racing_shortenings(admin, ann):
+    """One copy shortens a run as the other saves a subsystem's first flag, in the block that goes."""
+    with ThreadPoolExecutor(2) as pool:
+        for number in range(300, 350):
+            path, revision = f"/runs/{number}", {"flags": {"part-0": {"good": single_blocks([2])}}}
+            call("PUT", path, {"blocks": [1, 1]}, admin)
+            shortened = pool.submit(call, "PUT", path, {"blocks": [1]}, admin, [204, 409])
+            flagged = pool.submit(call, "PATCH", path + "/flags", revision, ann, [204, 400], PORTS[1])
+            outcome = (
+                [request.result() == "" for request in [shortened, flagged]],
+                call("GET", path, token=ann)["blocks"],
+                call("GET", path + "/flags/part-0", token=ann)["good"],
+            )
+            assert outcome in [([True, False], [1], []), ([False, True], [1, 1], single_blocks([2]))], outcome
+
+
 def check_longest_removal(admin, ann):
     admin_id = call("GET", "/accounts", token=admin)["items"][0]["id"]
     before = call("GET", "/good-runs?subsystems=part-0", token=ann)
@@ -190,4 +220,6 @@ if __name__ == "__main__":
         check_largest_list(*tokens)
         check_largest_release(*tokens)
         check_racing_crews(*tokens)
+        check_largest_shortening(*tokens)
+        check_racing_shortenings(*tokens)
         check_longest_removal(*tokens)
