@@ -48,8 +48,10 @@ pub spec fn Run.flags_end_by(self, last: Int) -> Bool {
   }
 }
 
+// Returns the last block that any subsystem has flagged, or 0 if none has.
 fn Run.last_flagged(self) -> Size {
-  claim every last: Size { @flags_end_by(last) == (result <= last) }
+  claim @flags_end_by(result)
+  claim result == 0 or any subsystem, _ in @sheets { @mark(subsystem, result) != :unmarked }
 
   var latest: Size = 0
   for _, sheet in @sheets { latest = max(latest, sheet.marks.last_marked()) }
