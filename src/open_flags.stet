@@ -36,8 +36,8 @@ fn open_sheets(scope: Scope) -> sql.Rows<OpenSheet> {
       from {access.subsystems()} left join {run_store.sheets()}
         on flag_sheet.run_number = run.number and flag_sheet.subsystem = subsystem.name
       where subsystem.name = any({scope.subsystems})
-        and (marks is null or octet_length(marks) < blocks.block_count or strpos(marks, '-') > 0
-          or marks <> signed)
+        and (marks is null or octet_length(marks) < blocks.block_count
+          or strpos(marks, '-') between 1 and blocks.block_count or marks <> signed)
       offset 0) sheet
     where run.number between {scope.first_run} and {scope.last_run}
     """

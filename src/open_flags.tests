@@ -52,6 +52,20 @@ test "a signed run is open if a block was skipped, or is added" {
   })
 }
 
+test "a dropped block isn't open, even if another program had stored it as unmarked" {
+  with_server(() => {
+    Winter { admin, ann } = unfinished_winter()
+    expect admin.put("/runs/10", `{"blocks":[2,3]}`).status() == 204
+    with db.Pool = db.new_pool(), db.Db = test_db.of_scene() {
+      _ = db.execute("insert into flag_sheet values (10, 'calo', 1, 'g-', '')")
+    }
+
+    ann.sign_latest(10, "calo")
+    expect admin.put("/runs/10", `{"blocks":[2]}`).status() == 204
+    expect admin.get("/open-flags?subsystems=calo&first_run=10").json_at("items") == "[]"
+  })
+}
+
 test "open flags come in pages, by run and then by name" {
   with_server(() => {
     admin = unfinished_winter().admin
