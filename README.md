@@ -31,6 +31,14 @@ The last call prints:
     7,1,2,2.750000
     7,4,5,2.000000
 
+## Shortening a run
+If a run was recorded with too many blocks, record it again with the right ones, which may correct their luminosities too:
+
+    call $admin PUT /runs/8 --json '{"blocks": [2, 3, 9, 9]}'
+    call $admin PUT /runs/8 --json '{"blocks": [2, 3.5]}'
+
+The blocks past the new end are dropped, and start unmarked if the run grows again. Flags, their revisions and sign-offs stay as they were. A block that any crew has marked good or bad can't be dropped, signed or not. That gets 409 `fewer_blocks`, which names the last such block, and changes nothing. So shorten a run before anyone flags its extra blocks.
+
 ## Publishing a release
 See what's still unmarked or unsigned, and once nothing is, publish the list under a name:
 
@@ -76,7 +84,7 @@ Every account may read runs, flags, lists and releases, so an analyst is a membe
 | `POST /accounts/:id/disable`, `…/enable` | Coordinators | Shuts an account out, or lets it back in |
 | `POST /subsystems` | Coordinators | Adds a subsystem with this `name` |
 | `PUT`, `DELETE /subsystems/:name/crew/:id` | Coordinators | Puts a member on a crew, or takes them off it |
-| `PUT /runs/:number` | Coordinators | Records, extends or corrects a run. `blocks` has each block's delivered luminosity |
+| `PUT /runs/:number` | Coordinators | Records, extends, shortens or corrects a run. `blocks` has each block's delivered luminosity |
 | `GET /subsystems`, `/runs`, `/runs/:number` | Members | Shows the crews, the runs, or a run's blocks |
 | `PATCH /runs/:number/flags` | The crew | Marks intervals `good` or `bad` for one or more subsystems, all or nothing |
 | `GET /runs/:number/flags/:subsystem` | Members | Shows the good, bad, unmarked and unsigned blocks, and their `revision` |
@@ -91,7 +99,7 @@ Every account may read runs, flags, lists and releases, so an analyst is a membe
 
 Accounts, runs, unsigned flags, open flags, sign-offs and releases come in pages of up to 100. Pass a page's `next` as `after`. To retry a revision, a sign-off or a release safely, send it with an `idempotency-key` header.
 
-Luminosity is an exact decimal with six places, in whichever one unit the experiment uses, and up to 1,000,000 for a block. There can be 100 subsystems, and 10,000 blocks in a run. A revision can be up to 1 MiB, which is about 35,000 intervals. A list of over 500,000 intervals, or with a total over about 9 trillion, gets 422, so ask for it in ranges of runs. One that isn't ready in 60 s, counting its wait for a turn, gets 504. A list of 5,000 runs, with 2,000 blocks and 15 subsystems each, takes about 2 s. Publishing, a release's list and its changes have the same limits, and publishing takes about a third longer than the list. The changes of a release with 500,000 runs can take over 256 MiB of memory, so each of those requests may use 1 GiB.
+Luminosity is an exact decimal with six places, in whichever one unit the experiment uses, and up to 1,000,000 for a block. There can be 100 subsystems, and 10,000 blocks in a run. A revision can be up to 1 MiB, which is about 35,000 intervals. A list of over 500,000 intervals, or with a total over about 9 trillion, gets 422, so ask for it in ranges of runs. One that isn't ready in 60 s, counting its wait for a turn, gets 504. A list of 5,000 runs, with 2,000 blocks and 15 subsystems each, takes about 2 s. `/open-flags` shares the lists' four turns, and like them gets 429 if none is free in 30 s, and 504 after 60 s. Publishing, a release's list and its changes have all of a list's limits, and publishing takes about a third longer than the list. The changes of a release with 500,000 runs can take over 256 MiB of memory, so each of those requests may use 1 GiB.
 
 ## What's checked
 ### Proved
@@ -117,13 +125,14 @@ What that search finds, and that a release's list reads back as it was saved, ar
 
 That the route compares those two lists, and sends the result, is only tested.
 
-**Revisions and sign-offs,** on a run as it was loaded:
+**Recordings, revisions and sign-offs,** on a run as it was loaded:
+- A recording is accepted exactly when it doesn't shorten the run, or no flag lies past the new end, and the run then has just its blocks. A refused one changes nothing, and none changes a flag, a revision or what's signed.
 - A revision is accepted exactly when the run exists, the caller is on each crew and each interval is in the run. It then sets just the flags that it names, and otherwise changes nothing.
 - A sign-off is accepted exactly when the caller is on the crew, gives the current revision, and there's something to sign. It covers exactly the flags that were unsigned.
 - A subsystem's flags read back as they were stored. For one run, they're shown as they are, with their revision and with those that are unsigned.
 
 **Every change to a run,** including those of routes that are added later:
-- It removes no block, and takes none back to unmarked.
+- It takes no block back to unmarked, and leaves a recorded run at least one. If no flag lay past the run's end, none does afterward, so no flagged block is dropped.
 - It leaves a subsystem's flags and what's signed of them alone, unless the caller was found on that crew in the same transaction.
 - A subsystem's revision goes up by one if any of its flags changes, even its first, and otherwise stays the same.
 - Only a sign-off changes what counts as signed, and it adds one record, which names the caller. If a subsystem's records, read in order, gave just the flags that count as signed, they still do. They do at the start, when nothing is signed and there's no record.
@@ -141,15 +150,15 @@ The database refuses these, from this program or another:
 - A change to what's signed without a sign-off that names just those blocks.
 - A change to flags that doesn't raise their revision, including deleting them or moving them to another run or subsystem.
 
-These are triggers, so the database's owner can still drop or disable them, or drop the table. They can't tell which member of a crew another program acts for, and don't check a release that another program adds.
+These are triggers, so the database's owner can still drop or disable them, or drop the table. They can't tell which member of a crew another program acts for, and don't check a release that it adds or a run that it shortens.
 
 ### Only tested
-- A plain model of the spec is compared with the whole server, after drawn corrections, revisions, sign-offs and changes of crew in three runs. That covers every interval and luminosity in both formats, ranges of runs, what's left to sign, open flags and who signed what. Another run of it covers which releases are refused, and the lists and changes of the rest.
-- A revision, a sign-off or a release is saved as one unit through races, retries and crashes.
+- A plain model of the spec is compared with the whole server, after drawn corrections, revisions, sign-offs and changes of crew in three runs. That covers every interval and luminosity in both formats, ranges of runs, what's left to sign, open flags and who signed what. Another run of it covers which releases are refused, and the lists and changes of the rest. A third shortens and extends a run between its flags and sign-offs.
+- A revision, a sign-off or a release is saved as one unit through races, retries and crashes. Of a shortening and a racing flag for a block that it drops, just one is saved.
 - A list of many runs shows one moment, while their flags and luminosities are changed. So do a release and its changes, while flags are.
 - A release gives the same record, JSON and CSV after its runs are revised and corrected, and its publisher is removed.
-- Four lists are built at a time, one that has waited 30 s gets 429, one that takes 60 s gets 504, and a crew isn't kept waiting by them. Releases share those turns, and hold one until they're saved.
+- Four lists are built at a time, one that has waited 30 s gets 429, one that takes 60 s gets 504, and a crew isn't kept waiting by them. Open flags and releases share those turns, and a release holds one until it's saved.
 - Who may call each route, and the rules for accounts, sign-ins and invitations, including that a code ends when its inviter is disabled or demoted. Passwords, tokens and codes aren't stored or logged as text.
 - A removed admin's password, tokens and codes stop working, on every copy, through races and crashes. Enabling them gives back only the password. Their flags, sign-offs and the lists stay as they were.
 - The health check gets 503 within 3 s while the database is down or hangs, and 200 once it's back.
-- test/largest.py runs the largest run, list and release through two copies of the built server, and starts a third with the longest `REMOVE_ADMINS`. slow/most_runs.py, which the gate doesn't run, publishes and compares a list of 500,000 runs.
+- test/largest.py runs the largest run, shortening, list and release through two copies of the built server, and starts a third with the longest `REMOVE_ADMINS`. slow/most_runs.py, which the gate doesn't run, publishes and compares a list of 500,000 runs, and times a crew's revisions during sixty calls for open flags.
