@@ -103,43 +103,54 @@ Luminosity is an exact decimal with six places, in whichever one unit the experi
 
 ## What's checked
 ### Proved
-**Lists,** from the rows that the database returns to the records that the JSON and CSV libraries are given:
+The proofs are about what the server works out in memory. The steps before and after that are only tested:
+- Signing in, checking the caller's role, and looking up their name and crews.
+- Reading a request, and handing the right run, blocks, flags or range to the proved code.
+- The SQL: that it finds the right rows, and that a run is locked, loaded and saved just as the proved code left it.
+- Writing the reply.
+
+**Lists.** In any list that's given, going by the rows that were read:
 - A block is in a run's intervals exactly when every subsystem that was named marked it good, and never when one marked it bad.
 - The intervals are sorted and disjoint, and no two touch.
-- The luminosity of each interval and of the run is the sum over its blocks, and a list's total is the sum over its runs.
-- A list has every run that was read and has a good block, and no other. Reading starts at the first run that was asked for, goes on until none is left, and is all done in one snapshot.
-- The JSON's records show that list, and the CSV has one line for each of its intervals.
+- The luminosity of each interval and of each run is the sum over its blocks, and the list's total is the sum over its runs.
+- It has every run that was read and has a good block, and no other. Reading covers the whole range, and sees the database at one moment.
+- The JSON has that list, and the CSV has one line for each of its intervals.
 
-That a list has each run once, and in order, is checked on every call. These proofs take the rows as they come, and that the SQL returns the right ones is only tested. So are reading the query string and writing the bytes of the reply.
+That a list has each run once, and in order, is checked on every call. That a valid request gets its list, and isn't refused, is only tested. The same goes for publishing and for a release's changes.
 
-**Publishing,** up to the point where the list is written out to be saved:
-- A release is made from the list for the subsystems and runs that were asked for, which has a block. That's read in one snapshot, in which the search for open flags found none.
+**Publishing:**
+- A release is made from the list for its subsystems and runs, and has at least one block.
+- A search for open flags found none, at the same moment as that list was read.
 - No other route adds a release.
 
-What that search finds, and that a release's list reads back as it was saved, are only tested.
+That the search finds every unmarked or unsigned block is only tested. So is that a release's list is saved whole, and is given back unchanged.
 
 **A release's changes,** given its list and today's:
-- Taking `lost` from the release and adding `gained` gives exactly the blocks of today's list. `gained` has just the blocks that only today's list has, and `lost` those that only the release has. Each is sorted, and no two of its intervals touch.
+- `gained` has just the blocks that only today's list has, and `lost` those that only the release has. So taking `lost` from the release and adding `gained` gives today's blocks.
+- `gained` and `lost` are each sorted, and no two intervals in either touch.
 - A run is shown exactly when its intervals or their luminosities differ, once and in order. `was` and `now` are the two lists' luminosities.
-- Today's list is read in one snapshot, for the release's own subsystems and runs.
+- Today's list is read at one moment, for the release's own subsystems and runs.
 
-That the route compares those two lists, and sends the result, is only tested.
+That the route compares those two lists, and no others, is only tested.
 
-**Recordings, revisions and sign-offs,** on a run as it was loaded:
-- A recording is accepted exactly when it doesn't shorten the run, or no flag lies past the new end, and the run then has just its blocks. A refused one changes nothing, and none changes a flag, a revision or what's signed.
-- A revision is accepted exactly when the run exists, the caller is on each crew and each interval is in the run. It then sets just the flags that it names, and otherwise changes nothing.
-- A sign-off is accepted exactly when the caller is on the crew, gives the current revision, and there's something to sign. It covers exactly the flags that were unsigned.
-- A subsystem's flags read back as they were stored. For one run, they're shown as they are, with their revision and with those that are unsigned.
+**Recordings, revisions and sign-offs:**
+- A recording is accepted exactly when it doesn't shorten the run, or no flag lies past the new end. The run then has just the blocks that were recorded.
+- A refused recording changes nothing, and no recording changes a flag, a revision number or what's signed.
+- A revision is accepted exactly when the run exists, the caller is on the crew of each subsystem that it names, and each interval is in the run. It then sets just the flags that it names. A refused one changes nothing.
+- A sign-off is accepted exactly when the caller is on the crew, gives the current revision number, and there's something to sign. It covers just the flags that were unsigned.
+- A subsystem's flags read back from the text that they're stored as. For one run, they're shown as they are, with their revision number and with those that are unsigned.
+
+The pages of sign-offs, of open flags and of what's left to sign are only tested.
 
 **Every change to a run,** including those of routes that are added later:
-- It takes no block back to unmarked, and leaves a recorded run at least one. If no flag lay past the run's end, none does afterward, so no flagged block is dropped.
-- It leaves a subsystem's flags and what's signed of them alone, unless the caller was found on that crew in the same transaction.
-- A subsystem's revision goes up by one if any of its flags changes, even its first, and otherwise stays the same.
-- Only a sign-off changes what counts as signed, and it adds one record, which names the caller. If a subsystem's records, read in order, gave just the flags that count as signed, they still do. They do at the start, when nothing is signed and there's no record.
+- A marked block never goes back to unmarked, and a recorded run keeps at least one block.
+- If no flag was past the run's end, none is afterward. So no flagged block is dropped.
+- A subsystem's flags, and which of them are signed, change only if the caller was found on its crew in the same transaction.
+- A subsystem's revision number goes up by one when its flags are first set or change, and otherwise stays the same.
+- Only a sign-off changes what counts as signed, and it adds one record, which names the caller.
+- What counts as signed is just what a subsystem's sign-offs say, read in order. That's true of a new run, and each change keeps it true.
 
-These proofs stop at the SQL. Signing in, looking up a caller's name and crews, locking, loading and saving a run, storing and listing the records, and listing what's left to sign in every run are only tested.
-
-**Removing an admin** makes no write to the database but setting a role, disabling an account and ending invitations. Whom it removes, and what those three writes do, are only tested.
+**Removing an admin** writes to the database only to set a role, disable an account and end invitations. Whom it removes, and what those three writes do, are only tested.
 
 ### Checked at run time
 The database refuses these, from this program or another:
