@@ -1,7 +1,7 @@
 # Notes
 
 ## Open questions
-Should a run be able to lose a block that a crew has flagged? The ticket on shortening makes no exception for one, but doesn't name rules 5 to 7, so they win, and that recording still gets 409 `fewer_blocks`. Dropping the block would erase a crew's flag on a coordinator's word (5), under a `revision` that a signer has already looked at (6). If the flag was signed, the sign-offs would no longer give what counts as signed (7). So a run whose extra blocks have been flagged, even as bad, keeps them up to the last such flag. Allowing it would take a way for a crew to withdraw a flag and sign for that, or an exception to those rules.
+None.
 
 ## Rules that must always hold
 1. A block is in my list exactly when every subsystem that I asked for has marked it good. A block that's bad or unmarked for one of them is never in it.
@@ -31,7 +31,7 @@ Should a run be able to lose a block that a crew has flagged? The ticket on shor
 - A flag that's changed back to what was last signed counts as signed again.
 - Any member of a crew may sign its flags, whoever set them. Who set a flag isn't recorded.
 - A revision that has begun may be saved just after its author is taken off the crew.
-- A run can gain blocks, which start unmarked even if it once had them. It can lose those after the last one that any subsystem has flagged, and a recording that would drop more is refused whole, even from a coordinator who is on that crew. Recording a run leaves its flags, their revisions and its sign-offs alone.
+- A run can gain blocks, which start unmarked even if it once had them. It can lose those after the last one that any subsystem has flagged, and a recording that would drop more is refused whole, even from a coordinator who is on that crew. A crew that has flagged a block which isn't real can mark it bad, which keeps it out of lists. Recording a run leaves its flags, their revisions and its sign-offs alone.
 - Runs and subsystems are never deleted or renamed. Accounts are disabled and never deleted, since sign-offs name them.
 - A list has to name at least one subsystem, and an unknown name is refused. So is a query with an unknown or empty field, which would otherwise widen the list. A run with no good block is left out.
 - Each server builds four lists at a time, which includes a page of `/open-flags`, publishing a release and reading its list or its changes. A request that has waited 30 s for its turn gets 429.

@@ -37,7 +37,7 @@ If a run was recorded with too many blocks, record it again with the right ones,
     call $admin PUT /runs/8 --json '{"blocks": [2, 3, 9, 9]}'
     call $admin PUT /runs/8 --json '{"blocks": [2, 3.5]}'
 
-The blocks past the new end are dropped, and start unmarked if the run grows again. Flags, their revisions and sign-offs stay as they were. A block that any crew has marked good or bad can't be dropped, signed or not. That gets 409 `fewer_blocks`, which names the last such block, and changes nothing. So shorten a run before anyone flags its extra blocks.
+The blocks past the new end are dropped, and start unmarked if the run grows again. Flags, their revisions and sign-offs stay as they were. A block that any crew has marked good or bad can't be dropped, signed or not. That gets 409 `fewer_blocks`, which names the last such block, and changes nothing. So shorten a run before anyone flags its extra blocks. After that, their crew can mark them bad, which keeps them out of lists.
 
 ## Publishing a release
 See what's still unmarked or unsigned, and once nothing is, publish the list under a name:
