@@ -78,8 +78,16 @@ pub fn stretches(pairs: [(Int, Int)]) -> Text {
   json.encode(pairs.map(((first, last)) => Interval { first, last }))
 }
 
-pub fn Person.mark(self, run: Int, subsystem: Str, verdict: Str, pairs: [(Int, Int)]) -> Reply {
-  verdicts = json.object().put(verdict, pairs.map(((first, last)) => Interval { first, last }))
+pub fn Person.mark(
+  self,
+  run: Int,
+  subsystem: Str,
+  verdict: Str,
+  pairs: [(Int, Int)],
+  revision: Int? = none,
+) -> Reply {
+  var verdicts = json.object().put(verdict, pairs.map(((first, last)) => Interval { first, last }))
+  if revision is some(seen) { verdicts = verdicts.put("revision", seen) }
   body = json.object().object("flags", json.object().object(subsystem, verdicts))
   @client.patch("/runs/{run}/flags", body.finish())
 }
