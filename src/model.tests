@@ -128,7 +128,16 @@ fn Model.record(edit self, which: WhichRun, amounts: [Int]) -> Int {
   204
 }
 
-fn Model.revise(edit self, who: Who, which: WhichRun, verdicts: [Verdict]) -> Int {
+// The revision that a request gives for each subsystem, if any.
+type Given = [Int?; 2]
+
+fn Model.revise(
+  edit self,
+  who: Who,
+  which: WhichRun,
+  verdicts: [Verdict],
+  given: Given = [none, none],
+) -> Int {
   // The server reports the first subsystem that's at fault.
   for subsystem in Subsystem.all {
     own = verdicts.filter(verdict => verdict.subsystem == subsystem)
@@ -139,6 +148,11 @@ fn Model.revise(edit self, who: Who, which: WhichRun, verdicts: [Verdict]) -> In
   }
 
   edit run = @runs[Int(which)]
+  for verdict in verdicts {
+    at = Int(verdict.subsystem)
+    if given[at] is some(revision) and revision != run.revisions[at] { return 409 }
+  }
+
   before = copy run.flags
   for is_good in [true, false] {
     for verdict in verdicts.filter(verdict => verdict.is_good == is_good) {
@@ -169,23 +183,34 @@ fn ControlRoom.record(self, which: WhichRun, amounts: [Int]) -> Reply {
   @admin.put("/runs/{which.number}", `{"blocks":[` + amounts.map(decimal).join(",") + "]}")
 }
 
+data Sent is Json { revision: Int?, good: List<Stretch> = [], bad: List<Stretch> = [] }
+
+fn ControlRoom.revise(
+  self,
+  who: Who,
+  which: WhichRun,
+  verdicts: [Verdict],
+  given: Given = [none, none],
+) -> Reply {
+  var flags = Map<Text, Sent>()
+  for verdict in verdicts.sorted_by(verdict => Int(verdict.subsystem)) {
+    revision = given[Int(verdict.subsystem)]
+    edit named = flags.get_or_insert(verdict.subsystem.name, Sent { revision })
+    if verdict.is_good {
+      named.good.push(verdict.stretch())
+    } else {
+      named.bad.push(verdict.stretch())
+    }
+  }
+
+  @person(who).client
+    .patch("/runs/{which.number}/flags", json.object().put("flags", flags).finish())
+}
+
 fn ControlRoom.send(self, model: Model, step: Step) -> Reply {
   match step {
     :record(which, amounts) => @record(which, amounts.blocks())
-    :revise(who, which, verdicts) => {
-      var flags = Map<Text, Stretches>()
-      for verdict in verdicts.sorted_by(verdict => Int(verdict.subsystem)) {
-        edit named = flags.get_or_insert(verdict.subsystem.name, Stretches {})
-        if verdict.is_good {
-          named.good.push(verdict.stretch())
-        } else {
-          named.bad.push(verdict.stretch())
-        }
-      }
-
-      @person(who).client
-        .patch("/runs/{which.number}/flags", json.object().put("flags", flags).finish())
-    }
+    :revise(who, which, verdicts) => @revise(who, which, verdicts)
     :sign(who, which, subsystem) | :sign_stale(who, which, subsystem) => {
       latest = model.runs[Int(which)].revisions[Int(subsystem)]
       @person(who).sign_off(
@@ -355,6 +380,54 @@ test "lists, flags and sign-offs agree with a plain model" (
     for subsystem in Subsystem.all { model.check_flags(room.admin, subsystem) }
     for which in WhichRun.all { model.check_records(room, which) }
     for which in WhichRun.all { model.check_open_flags(room.admin, which) }
+  })
+}
+
+// ## Stale terminals
+
+// For each subsystem, a crew member may look at its flags, and may give the revision that they last
+// saw. Then they send two verdicts, and may sign.
+data Turn { who: Who, looks: [Bool; 2], gives: [Bool; 2], verdicts: [Verdict; 2], signs: Bool }
+
+test "a terminal that gives its revision only overwrites flags that it has seen" (
+  turns: [Turn; 10],
+) {
+  set_time_limit(5m)
+  with_server(() => {
+    room = control_room()
+    var model = Model.new()
+    model.play(room, [:join_or_leave(:ann, :calo)])
+    for which in WhichRun.all {
+      model.play(room, [:record(which, Amounts { count: 6, all: [1, 20, 300, 4_000, 0, 0] })])
+    }
+
+    // What each terminal shows for each subsystem.
+    paths = Subsystem.all.map(subsystem => "/runs/7/flags/{subsystem.name}")
+    var screens = List.filled(2, paths.map(path => room.admin.get(path)))
+    for turn in turns {
+      edit screen = screens[Int(turn.who)]
+      before = paths.map(path => room.admin.get(path))
+      var given: Given = [none, none]
+      for at in 0..2 {
+        if turn.looks[at] { screen[at] = before[at] }
+        if turn.gives[at] { given[at] = screen[at].int_at("revision") }
+      }
+
+      status = room.revise(turn.who, :early, turn.verdicts, given).status()
+      expect status == model.revise(turn.who, :early, turn.verdicts, given)
+      for at in 0..2 {
+        was_seen = ["good", "bad"].all(key => screen[at].json_at(key) == before[at].json_at(key))
+        if turn.gives[at] and not was_seen {
+          expect room.admin.get(paths[at]).body == before[at].body
+        }
+      }
+
+      if turn.signs {
+        model.play(room, [:sign(turn.who, :early, turn.verdicts[0].subsystem)])
+      }
+    }
+
+    for subsystem in Subsystem.all { model.check_flags(room.admin, subsystem) }
   })
 }
 
