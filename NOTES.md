@@ -21,9 +21,11 @@ None.
 15. A release is saved whole or not at all, no two have one name, and a refusal leaves its name free.
 16. A run has just the blocks of the last recording that was accepted, and today's flags and lists never show a block past its end.
 17. Shortening a run leaves the flags of the blocks that stay as they were, signed or not.
+18. A request that gives a subsystem's `revision` never overwrites a change to its flags that was made since.
 
 ## Other rules
-- If a revision has a block as both good and bad for one subsystem, it's bad. Between revisions, the later one wins.
+- If a revision has a block as both good and bad for one subsystem, it's bad. Between revisions, the later one wins, unless it gives a `revision` that isn't the current one.
+- A `revision` of null gets 400, and doesn't count as left out. Every subsystem's 400, 403 or 404 comes before any 409 `revised`.
 - A block that's been marked can't go back to unmarked.
 - A revision that changes no flag of a subsystem leaves that subsystem's `revision` as it was.
 - A flag may be revised after it's been signed, and the sign-off stays as it was. The revised flag is unsigned until someone signs it.

@@ -21,7 +21,7 @@ It listens on 127.0.0.1:8080, unless you set HOST or PORT. Several copies can sh
     call $admin PUT /runs/7 --json '{"blocks": [1.5, 1.25, 1.2, 1.1, 0.9]}'
 
     ann=$(log_in ann 'known only to ann')
-    call $ann PATCH /runs/7/flags --json '{"flags": {"tracking": {"good": [{"first": 1, "last": 5}], "bad": [{"first": 3, "last": 3}]}}}'
+    call $ann PATCH /runs/7/flags --json '{"flags": {"tracking": {"revision": 0, "good": [{"first": 1, "last": 5}], "bad": [{"first": 3, "last": 3}]}}}'
     call $ann POST /runs/7/sign-offs --json '{"subsystem": "tracking", "revision": 1}'
     call $ann GET '/good-runs.csv?subsystems=tracking'
 
@@ -30,6 +30,11 @@ The last call prints:
     run,first_block,last_block,luminosity
     7,1,2,2.750000
     7,4,5,2.000000
+
+## Revising flags from several terminals
+Send each subsystem's `revision` with its flags, as above. It's the one that `GET /runs/:number/flags/:subsystem` showed you, and is 0 for a subsystem with no flags. If any that you give isn't the current one, the request gets 409 `revised`, even if it would change no flag, and nothing is saved for any subsystem. Look at the flags again, and then send the new `revision`.
+
+Without `revision`, the later request wins, and a flag that's changed back to what was signed counts as signed again. So a stale terminal that leaves it out can erase a colleague's bad flag, with nothing left open to stop a release.
 
 ## Shortening a run
 If a run was recorded with too many blocks, record it again with the right ones, which may correct their luminosities too:
@@ -86,7 +91,7 @@ Every account may read runs, flags, lists and releases, so an analyst is a membe
 | `PUT`, `DELETE /subsystems/:name/crew/:id` | Coordinators | Puts a member on a crew, or takes them off it |
 | `PUT /runs/:number` | Coordinators | Records, extends, shortens or corrects a run. `blocks` has each block's delivered luminosity |
 | `GET /subsystems`, `/runs`, `/runs/:number` | Members | Shows the crews, the runs, or a run's blocks |
-| `PATCH /runs/:number/flags` | The crew | Marks intervals `good` or `bad` for one or more subsystems, all or nothing |
+| `PATCH /runs/:number/flags` | The crew | Marks intervals `good` or `bad` for one or more subsystems, all or nothing. Gets 409 if a subsystem's flags have changed since its optional `revision` |
 | `GET /runs/:number/flags/:subsystem` | Members | Shows the good, bad, unmarked and unsigned blocks, and their `revision` |
 | `GET /subsystems/:name/unsigned` | Members | Shows what's left to sign at handover, in every run |
 | `POST /runs/:number/sign-offs` | The crew | Signs a `subsystem`'s unsigned flags, or gets 409 if they've changed since that `revision` |
@@ -136,7 +141,7 @@ That the route compares those two lists, and no others, is only tested.
 **Recordings, revisions and sign-offs:**
 - A recording is accepted exactly when it doesn't shorten the run, or no flag lies past the new end. The run then has just the blocks that were recorded.
 - A refused recording changes nothing, and no recording changes a flag, a revision number or what's signed.
-- A revision is accepted exactly when the run exists, the caller is on the crew of each subsystem that it names, and each interval is in the run. It then sets just the flags that it names. A refused one changes nothing.
+- A revision is accepted exactly when the run exists, the caller is on the crew of each subsystem that it names, each interval is in the run, and each `revision` that it gives is the current one. It then sets just the flags that it names. A refused one changes nothing. Which refusal it gets is only tested.
 - A sign-off is accepted exactly when the caller is on the crew, gives the current revision number, and there's something to sign. It covers just the flags that were unsigned.
 - A subsystem's flags read back from the text that they're stored as. For one run, they're shown as they are, with their revision number and with those that are unsigned.
 
@@ -164,8 +169,8 @@ The database refuses these, from this program or another:
 These are triggers, so the database's owner can still drop or disable them, or drop the table. They can't tell which member of a crew another program acts for, and don't check a release that it adds or a run that it shortens.
 
 ### Only tested
-- A plain model of the spec is compared with the whole server, after drawn corrections, revisions, sign-offs and changes of crew in three runs. That covers every interval and luminosity in both formats, ranges of runs, what's left to sign, open flags and who signed what. Another run of it covers which releases are refused, and the lists and changes of the rest. A third shortens and extends a run between its flags and sign-offs.
-- A revision, a sign-off or a release is saved as one unit through races, retries and crashes. Of a shortening and a racing flag for a block that it drops, just one is saved.
+- A plain model of the spec is compared with the whole server, after drawn corrections, revisions, sign-offs and changes of crew in three runs. That covers every interval and luminosity in both formats, ranges of runs, what's left to sign, open flags and who signed what. Another run of it covers which releases are refused, and the lists and changes of the rest. A third shortens and extends a run between its flags and sign-offs, and a fourth revises from terminals that haven't seen the latest flags.
+- A revision, a sign-off or a release is saved as one unit through races, retries and crashes. Of a shortening and a racing flag for a block that it drops, just one is saved. So is just one of two racing changes that give the same `revision`.
 - A list of many runs shows one moment, while their flags and luminosities are changed. So do a release and its changes, while flags are.
 - A release gives the same record, JSON and CSV after its runs are revised and corrected, and its publisher is removed.
 - Four lists are built at a time, one that has waited 30 s gets 429, one that takes 60 s gets 504, and a crew isn't kept waiting by them. Open flags and releases share those turns, and a release holds one until it's saved.

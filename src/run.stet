@@ -82,7 +82,7 @@ pub fn Run.record(edit self, delivered: Delivered) {
 
 // ## Revising flags
 
-// What a crew says of its subsystem. A block that's in both lists is bad.
+// Flags as they're shown.
 pub data Verdicts is Json { good: List<Interval> = [], bad: List<Interval> = [] }
 
 // `good` and `bad` have just the blocks with those marks.
@@ -99,10 +99,20 @@ pub fn Verdicts.of(marks: Marks) -> Verdicts {
   Verdicts { good: marks.intervals_of(:good), bad: marks.intervals_of(:bad) }
 }
 
-// The verdicts of one or more subsystems, by name.
-pub type Revision = Map<Text, Verdicts>
+// What a crew says of its subsystem. A block that's in both lists is bad. `seen` is the revision
+// that they looked at, if they give it.
+pub data Flagging { seen: Int? = none, good: List<Interval> = [], bad: List<Interval> = [] }
 
-spec fn Verdicts.applied_to(self, before: Mark, block: Int) -> Mark {
+// A null is refused, or a terminal that had lost its revision would overwrite flags unawares.
+pub Flagging is Json {
+  seen as "revision"
+  null_is_none = false
+}
+
+// What's said of one or more subsystems, by name.
+pub type Revision = Map<Text, Flagging>
+
+spec fn Flagging.applied_to(self, before: Mark, block: Int) -> Mark {
   if covers(@bad, block) { :bad } else if covers(@good, block) { :good } else { before }
 }
 
@@ -129,18 +139,34 @@ fn check_on_crew(crews: Set<Text>, subsystem: Text) {
   }
 }
 
-fn Sheet.revise(edit self, verdicts: Verdicts) {
-  require every stretch in verdicts.good { 1 <= stretch.first <= stretch.last }
-  require every stretch in verdicts.bad { 1 <= stretch.first <= stretch.last }
+fn check_seen(seen: Int, current: Int) {
+  if seen != current {
+    fail error.conflict("The flags have changed. Look at them again.", code: "revised")
+  }
+}
+
+fn Run.check_up_to_date(self, revision: Revision) {
+  claim succeeds == every subsystem, flagging in revision {
+    flagging.seen is none or flagging.seen == @sheet(subsystem).revision
+  }
+
+  for subsystem, flagging in revision {
+    if flagging.seen is some(seen) { check_seen(seen, @sheets.get(subsystem)?.revision else 0) }
+  }
+}
+
+fn Sheet.revise(edit self, flagging: Flagging) {
+  require every stretch in flagging.good { 1 <= stretch.first <= stretch.last }
+  require every stretch in flagging.bad { 1 <= stretch.first <= stretch.last }
   claim every block: Int {
-    @marks.at(block) == verdicts.applied_to((old @marks).at(block), block)
+    @marks.at(block) == flagging.applied_to((old @marks).at(block), block)
   }
 
   claim counts_change(old self, self)
 
   var marks = copy @marks
-  marks.set(verdicts.good, :good)
-  marks.set(verdicts.bad, :bad)
+  marks.set(flagging.good, :good)
+  marks.set(flagging.bad, :bad)
   if marks != @marks {
     @marks = marks
     @revision += 1
@@ -150,11 +176,19 @@ fn Sheet.revise(edit self, verdicts: Verdicts) {
 // Applies all of `revision`, or none of it, for someone who is on the crews of these subsystems.
 pub fn Run.revise(edit self, crews: Set<Text>, revision: Revision) {
   claim succeeds
-    == ((old @blocks) is not none and every subsystem, verdicts in revision {
+    == ((old @blocks) is not none and every subsystem, flagging in revision {
       crews.has(subsystem)
-        and are_within(verdicts.good, (old self).block_count())
-        and are_within(verdicts.bad, (old self).block_count())
+        and are_within(flagging.good, (old self).block_count())
+        and are_within(flagging.bad, (old self).block_count())
+        and (flagging.seen is none or flagging.seen == (old self).sheet(subsystem).revision)
     })
+
+  // Someone who says what they saw never overwrites a change that was made since.
+  claim every subsystem, flagging in revision {
+    if flagging.seen is some(seen) and seen < (old self).sheet(subsystem).revision {
+      @sheets.get(subsystem) == (old @sheets).get(subsystem)
+    }
+  }
 
   claim if fails { identical(self, old self) }
   claim @blocks == old @blocks
@@ -163,9 +197,9 @@ pub fn Run.revise(edit self, crews: Set<Text>, revision: Revision) {
   }
 
   claim if succeeds {
-    every subsystem, verdicts in revision {
+    every subsystem, flagging in revision {
       every block: Int {
-        @mark(subsystem, block) == verdicts.applied_to((old self).mark(subsystem, block), block)
+        @mark(subsystem, block) == flagging.applied_to((old self).mark(subsystem, block), block)
       }
     }
   }
@@ -175,13 +209,16 @@ pub fn Run.revise(edit self, crews: Set<Text>, revision: Revision) {
   }
 
   if @blocks is none { fail error.not_found() }
-  for subsystem, verdicts in revision {
+  for subsystem, flagging in revision {
     check_on_crew(crews, subsystem)
-    check_within(verdicts.good, @block_count())
-    check_within(verdicts.bad, @block_count())
+    check_within(flagging.good, @block_count())
+    check_within(flagging.bad, @block_count())
   }
 
-  for subsystem, verdicts in revision {
+  // Any subsystem's other refusal comes first, since looking again wouldn't mend it.
+  @check_up_to_date(revision)
+
+  for subsystem, flagging in revision {
     invariant every name: Text {
       (revision.has(name) and not _rest.has(name)) or @sheets.get(name) == (old @sheets).get(name)
     }
@@ -194,7 +231,7 @@ pub fn Run.revise(edit self, crews: Set<Text>, revision: Revision) {
 
     invariant every name: Text { counts_change((old self).sheet(name), @sheet(name)) }
 
-    @sheets.get_or_insert(subsystem, Sheet {}).revise(verdicts)
+    @sheets.get_or_insert(subsystem, Sheet {}).revise(flagging)
   }
 }
 
@@ -260,10 +297,7 @@ pub fn Run.sign_off(edit self, crews: Set<Text>, subsystem: Text, seen: Int) -> 
   if @blocks is none { fail error.not_found() }
   check_on_crew(crews, subsystem)
   edit sheet = @sheets.get(subsystem) else fail nothing_to_sign()
-  if sheet.revision != seen {
-    fail error.conflict("The flags have changed. Look at them again.", code: "revised")
-  }
-
+  check_seen(seen, sheet.revision)
   if sheet.marks == sheet.signed { fail nothing_to_sign() }
   newly_signed = sheet.unsigned()
   sheet.signed = sheet.marks
