@@ -88,6 +88,48 @@ test "open flags come in pages, by run and then by name" {
   })
 }
 
+type Progress = untouched | marked | signed
+type PageSize = Int where 1 <= it <= 3
+type SomeRun = Int where 10 <= it <= 14
+
+// A statement takes none of a test's time. So this spoils each run once it has been passed, and a
+// page that still looked through that run would fail.
+test "the pages have each open item once, and none looks through the runs before it" (
+  progress: [[Progress; 2]; 5],
+  limit: PageSize,
+  last_run: SomeRun,
+) {
+  set_time_limit(5m)
+  with_server(() => {
+    Winter { admin, ann } = unfinished_winter()
+    var expected: List<Text> = ["9 calo", "9 tracking"]
+    for number in 10..=14 {
+      expect admin.put("/runs/{number}", `{"blocks":[1]}`).status() == 204
+      for at, subsystem in ["calo", "tracking"] {
+        reached = progress[number - 10][at]
+        if reached != :untouched { _ = ann.mark(number, subsystem, "good", [(1, 1)]) }
+        if reached == :signed { ann.sign_latest(number, subsystem) }
+        if reached != :signed and number <= last_run { expected.push("{number} {subsystem}") }
+      }
+    }
+
+    path = "/open-flags?subsystems=tracking,calo&first_run=9&last_run={last_run}&limit={limit}"
+    var page = admin.get(path), found = places(page)
+    while page.contains(`"next":"`) {
+      reached = page.int_at("items.{limit - 1}.run")
+      with db.Pool = db.new_pool(), db.Db = test_db.of_scene() {
+        _ = db.execute("update run set delivered = 'spoiled' where number < {reached}")
+      }
+
+      page = admin.get("{path}&after={page.text_at("next")}")
+      expect page.status() == 200
+      found.append(places(page))
+    }
+
+    expect found == expected
+  })
+}
+
 // ## Taking turns
 
 const run_7 = "/open-flags?subsystems=tracking,calo&first_run=7&last_run=7"
