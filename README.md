@@ -104,7 +104,7 @@ Every account may read runs, flags, lists and releases, so an analyst is a membe
 
 Accounts, runs, unsigned flags, open flags, sign-offs and releases come in pages of up to 100. Pass a page's `next` as `after`. To retry a revision, a sign-off or a release safely, send it with an `idempotency-key` header.
 
-Luminosity is an exact decimal with six places, in whichever one unit the experiment uses, and up to 1,000,000 for a block. There can be 100 subsystems, and 10,000 blocks in a run. A revision can be up to 1 MiB, which is about 35,000 intervals. A list of over 500,000 intervals, or with a total over about 9 trillion, gets 422, so ask for it in ranges of runs. One that isn't ready in 60 s, counting its wait for a turn, gets 504. A list of 5,000 runs, with 2,000 blocks and 15 subsystems each, takes about 2 s. `/open-flags` shares the lists' four turns, and like them gets 429 if none is free in 30 s, and 504 after 60 s. Publishing, a release's list and its changes have all of a list's limits, and publishing takes about a third longer than the list. The changes of a release with 500,000 runs can take over 256 MiB of memory, so each of those requests may use 1 GiB.
+Luminosity is an exact decimal with six places, in whichever one unit the experiment uses, and up to 1,000,000 for a block. There can be 100 subsystems, and 10,000 blocks in a run. A revision can be up to 1 MiB, which is about 35,000 intervals. A list of over 500,000 intervals, or with a total over about 9 trillion, gets 422, so ask for it in ranges of runs. One that isn't ready in 60 s, counting its wait for a turn, gets 504. A list of 5,000 runs, with 2,000 blocks and 15 subsystems each, takes about 2 s. `/open-flags` shares the lists' four turns, and like them gets 429 if none is free in 30 s, and 504 after 60 s. A page of it takes no longer for those before it. Publishing, a release's list and its changes have all of a list's limits, and publishing takes about a third longer than the list. The changes of a release with 500,000 runs can take over 256 MiB of memory, so each of those requests may use 1 GiB.
 
 ## What's checked
 ### Proved
@@ -172,9 +172,10 @@ These are triggers, so the database's owner can still drop or disable them, or d
 - A plain model of the spec is compared with the whole server, after drawn corrections, revisions, sign-offs and changes of crew in three runs. That covers every interval and luminosity in both formats, ranges of runs, what's left to sign, open flags and who signed what. Another run of it covers which releases are refused, and the lists and changes of the rest. A third shortens and extends a run between its flags and sign-offs, and a fourth revises from terminals that haven't seen the latest flags.
 - A revision, a sign-off or a release is saved as one unit through races, retries and crashes. Of a shortening and a racing flag for a block that it drops, just one is saved. So is just one of two racing changes that give the same `revision`.
 - A list of many runs shows one moment, while their flags and luminosities are changed. So do a release and its changes, while flags are.
+- The pages of open flags have each item once, and none looks through the runs before it.
 - A release gives the same record, JSON and CSV after its runs are revised and corrected, and its publisher is removed.
 - Four lists are built at a time, one that has waited 30 s gets 429, one that takes 60 s gets 504, and a crew isn't kept waiting by them. Open flags and releases share those turns, and a release holds one until it's saved.
 - Who may call each route, and the rules for accounts, sign-ins and invitations, including that a code ends when its inviter is disabled or demoted. Passwords, tokens and codes aren't stored or logged as text.
 - A removed admin's password, tokens and codes stop working, on every copy, through races and crashes. Enabling them gives back only the password. Their flags, sign-offs and the lists stay as they were.
 - The health check gets 503 within 3 s while the database is down or hangs, and 200 once it's back.
-- test/largest.py runs the largest run, shortening, list and release through two copies of the built server, and starts a third with the longest `REMOVE_ADMINS`. slow/most_runs.py, which the gate doesn't run, publishes and compares a list of 500,000 runs, and times a crew's revisions during sixty calls for open flags.
+- test/largest.py runs the largest run, shortening, list and release through two copies of the built server, and starts a third with the longest `REMOVE_ADMINS`. test/paging.py follows 300 pages of open flags, and times the first against the last. slow/most_runs.py, which the gate doesn't run, publishes and compares a list of 500,000 runs, and times a crew's revisions during sixty calls for open flags.

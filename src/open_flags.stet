@@ -10,7 +10,7 @@ import ./access
 import ./flags
 import ./intervals { Interval }
 import ./lists
-import ./run { Sheet, Verdicts }
+import ./run { RunNumber, Sheet, Verdicts }
 import ./run_store
 import ./study { Scope, Study, check_field_names }
 
@@ -47,6 +47,21 @@ pub fn has_any(edit tx: Tx, scope: Scope) -> Bool {
   tx.one<Int>("select 1 from {open_sheets(scope)} open_sheet limit 1") is not none
 }
 
+data Place is sql.Row { run_number: RunNumber, subsystem: Text }
+
+// Returns `scope` without the runs that the pages up to `after` have finished. Postgres can't skip
+// those in `open_sheets`, where the cursor's two columns come from different tables. Only the
+// library can read a cursor, so this has it page through the last place that each run could fill.
+fn rest_of(edit tx: Tx, scope: Scope, after: Text?) -> Scope {
+  last_name = scope.subsystems.last() else panic("a scope has a subsystem")
+  ends: sql.Rows<Place> = """
+    select number as run_number, {last_name}::text collate "C" as subsystem from {run_store.runs()}
+    where number between {scope.first_run} and {scope.last_run}
+    """
+  page = tx.page<Place>(ends, "run_number, subsystem", db.PageRequest { after, limit: 1 })
+  Scope { ..scope, first_run: page.items.first()?.run_number else scope.last_run }
+}
+
 data OpenFlags is Json { run: Int, subsystem: Text, unmarked: List<Interval>, unsigned: Verdicts }
 
 fn list(
@@ -62,8 +77,10 @@ fn list(
   )
 
   page = lists.in_turn(() => db.snapshot(tx => {
-    rows = open_sheets(study.scope(edit tx))
-    tx.page<OpenSheet>(rows, "run_number, subsystem", paging.page())
+    scope = study.scope(edit tx)
+    wanted = paging.page()
+    rows = open_sheets(rest_of(edit tx, scope, wanted.after))
+    tx.page<OpenSheet>(rows, "run_number, subsystem", wanted)
   }))
 
   items = page.items.map(open => {
