@@ -38,9 +38,12 @@ pub fn add_member(admin: TestClient, name: Str) -> Person {
   Person { id, client: signed_in(name) }
 }
 
+pub fn try_set_role(staff: TestClient, id: Str, role: Str) -> Reply {
+  staff.put("/accounts/{id}/role", json.object().put("role", role).finish())
+}
+
 pub fn set_role(admin: TestClient, id: Str, role: Str) {
-  body = json.object().put("role", role).finish()
-  expect admin.put("/accounts/{id}/role", body).status() == 204
+  expect try_set_role(admin, id, role).status() == 204
 }
 
 pub fn add_subsystem(admin: TestClient, name: Str) -> Reply {

@@ -1,9 +1,10 @@
-// Which codes still work, after their inviters' accounts have changed.
+// Which codes still work, after their inviters' accounts have changed, and what they can open.
 
 import tasks
 import server/scenarios
 import ./helpers {
-  Person, add_member, set_role, signed_in, try_invite, try_join, try_login, with_server,
+  Person, add_member, refusal, set_role, signed_in, try_invite, try_join, try_login, try_set_role,
+  with_server,
 }
 
 with scenarios
@@ -106,5 +107,28 @@ test "an invitation that races with its inviter's dismissal is refused or ended"
     } else {
       expect replies[0].status() == if is_demoted { 403 } else { 401 }
     }
+  })
+}
+
+// ## Becoming an admin
+
+test "a coordinator's code doesn't open an admin's account" {
+  with_server(() => {
+    admin = signed_in("admin")
+    cy = add_coordinator(admin, "cy").client
+    invited = try_invite(cy, "dan")
+    dan = invited.text_at("id")
+    expect refusal(try_set_role(admin, dan, "admin")) == "409 not_joined"
+    expect try_set_role(cy, dan, "admin").status() == 403
+    expect try_set_role(admin, "nobody", "admin").status() == 404
+    expect admin.get("/accounts").text_at("items.2.role") == "member"
+
+    set_role(admin, dan, "coordinator")
+    expect try_join(invited.text_at("code"), "dan's password").text_at("role") == "coordinator"
+    set_role(admin, dan, "admin")
+    expect try_login("dan", "dan's password").text_at("role") == "admin"
+
+    eve = try_invite(admin, "eve").text_at("id")
+    expect refusal(try_set_role(admin, eve, "admin")) == "409 not_joined"
   })
 }
