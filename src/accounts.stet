@@ -97,6 +97,12 @@ fn list(_: Staff<Text>, paging: owned.Wanted<100>) -> Page<Account> {
 data NewRole is Json { role: Role }
 
 fn set_role(staff: Staff<Text>, edit tx: Tx, id: Str, new: NewRole) {
+  // An account is only saved as an admin if it was found to have joined.
+  claim before members.set_role(_, changed, rank, _, _) { changed == id and rank == new.role.rank }
+  claim if succeeds and new.role == :admin {
+    any members_sql.get(asked) returned some(member) { asked == id and not member.invited }
+  }
+
   members.set_role(edit tx, id, new.role.rank, members.as_staff(staff), accounts)
   if new.role.rank < Role.coordinator.rank {
     invitations.end_all_from(edit tx, access.invitations_for_staff(staff), id)

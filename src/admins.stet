@@ -37,6 +37,8 @@ fn find_account(id: Str) -> members.Member {
 
 // The account itself stays, because its sign-offs name it.
 fn remove(edit tx: Tx, id: Str) {
+  claim before members.set_role(_, _, rank, _, _) { rank == Role.member.rank }
+
   members.set_role(edit tx, id, Role.member.rank, members.allowed_by_app(), accounts)
   members.disable(edit tx, id, members.allowed_by_app(), accounts)
   invitations.end_all_from(edit tx, access.invitations_at_startup(), id)

@@ -132,3 +132,70 @@ test "a coordinator's code doesn't open an admin's account" {
     expect refusal(try_set_role(admin, eve, "admin")) == "409 not_joined"
   })
 }
+
+type Role = member | coordinator | admin
+type Manager = the_admin | a_coordinator
+type AccountStep = invite(Manager) | give_role(Manager, Role) | join | disable | enable
+
+test "an account becomes an admin exactly when the admin asks, once it has joined" (
+  steps: [AccountStep; 6],
+) {
+  set_time_limit(5m)
+  with_server(() => {
+    admin = signed_in("admin")
+    managers = [copy admin, add_coordinator(admin, "cy").client]
+    var invited = try_invite(managers[1], "dan"), has_joined = false, is_admin = false
+    dan = invited.text_at("id")
+    for step in steps[..] + [:give_role(:the_admin, :admin)] {
+      before = admin.get("/accounts")
+      match step {
+        :invite(manager) => {
+          again = try_invite(managers[Int(manager)], "dan")
+          if again.status() == 201 { invited = again }
+        }
+        :give_role(manager, role) => {
+          reply = try_set_role(managers[Int(manager)], dan, role.name)
+          if role == :admin {
+            if manager == :a_coordinator or is_admin {
+              expect reply.status() == 403
+            } else if has_joined {
+              expect reply.status() == 204
+              is_admin = true
+            } else {
+              expect refusal(reply) == "409 not_joined"
+              expect admin.get("/accounts").body == before.body
+            }
+          } else if manager == :the_admin {
+            expect reply.status() == if is_admin { 403 } else { 204 }
+          }
+        }
+        :join => if try_join(invited.text_at("code"), "dan's password").status() == 200 {
+          has_joined = true
+        }
+        :disable => _ = admin.post("/accounts/{dan}/disable", "")
+        :enable => _ = admin.post("/accounts/{dan}/enable", "")
+      }
+
+      expect (admin.get("/accounts").text_at("items.2.role") == "admin") == is_admin
+    }
+  })
+}
+
+test "a promotion that races with joining never has the code open an admin's account" {
+  set_time_limit(5m)
+  with_server(() => {
+    admin = signed_in("admin")
+    invited = try_invite(admin, "dan")
+    (joined, promoted) = simulate(
+      only: [],
+      () => tasks.all(
+        () => try_join(invited.text_at("code"), "dan's password"),
+        () => try_set_role(admin, invited.text_at("id"), "admin").status(),
+      ),
+    )
+
+    expect joined.text_at("role") == "member"
+    expect (promoted, try_login("dan", "dan's password").text_at("role")) is (204, "admin")
+      | (409, "member")
+  })
+}

@@ -9,6 +9,7 @@ import server/config
 import server/db { Db }
 import server/db_group
 import server/http
+import server/members
 import server/members_sql
 import server/session
 import server/session_sql
@@ -50,6 +51,9 @@ claim before run_store.add_record(_, record) inside db.change {
 
 // No route adds a release without the checks in publishing.stet.
 claim never uses release_store.add except [publishing.publish_in_turn]
+
+// No route gives a role without the check in accounts.stet.
+claim never uses members.set_role except [accounts.set_role, admins.remove]
 
 // Apart from the libraries' own writes, such as to accounts, only these write to the database.
 claim never uses Db.write except [
