@@ -22,6 +22,7 @@ None.
 16. A run has just the blocks of the last recording that was accepted, and today's flags and lists never show a block past its end.
 17. Shortening a run leaves the flags of the blocks that stay as they were, signed or not.
 18. A request that gives a subsystem's `revision` never overwrites a change to its flags that was made since.
+19. No route makes an account an admin before it has joined.
 
 ## Other rules
 - If a revision has a block as both good and bad for one subsystem, it's bad. Between revisions, the later one wins, unless it gives a `revision` that isn't the current one.
@@ -44,6 +45,7 @@ None.
 - A list whose blocks all delivered 0 isn't empty, and can be published.
 - A release's changes get 422 while today's list is over a list's limits. Its own list can still be read.
 - A coordinator or the admin manages only accounts of a lower role, and can give roles up to their own. Neither may flag or sign without being on the crew.
+- Making an account an admin gets any 403 or 404 before 409 `not_joined`. An admin whom an earlier version promoted before they joined stays one, and their code still works.
 - Coordinators are trusted to say who is who. One can join under the name of someone who hasn't joined, or one that looks like it, and sign in that name. An account that has joined stays when its inviter is disabled or removed.
 - Only whoever starts the server can remove an admin, by `REMOVE_ADMINS`. Any admin can be removed, including the last, and becomes a disabled member who keeps their places on crews.
 - Each item of `REMOVE_ADMINS` has to be exactly an account's id, so a space or a stray comma stops the server too. A start that's refused for this removes nobody, and adds no admin.

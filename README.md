@@ -61,6 +61,9 @@ A release never changes and can't be deleted, so mend a mistake by publishing an
 
 `was` and `now` are luminosities, and 0 for a run that isn't in that list. A run is shown if its intervals or any interval's luminosity differ, so a correction can show one with nothing gained or lost.
 
+## Giving someone a role
+Promote a person only once they've said that they're in, since a coordinator could have joined in their name. Making an account an admin before it has joined gets 409 `not_joined`, and changes nothing. The other roles can be given at any time, and go to whoever uses the invitation's code.
+
 ## When an admin leaves, or their password is lost or stolen
 No route can disable or demote an admin. Instead, start a copy of the server with their id in `REMOVE_ADMINS`, which takes one or more ids with commas between them, and no spaces. `GET /accounts` shows the ids, and so does `select id, name from st_member` if nobody can sign in.
 
@@ -85,7 +88,7 @@ Every account may read runs, flags, lists and releases, so an analyst is a membe
 | `POST /join`, `POST /login` | Anyone | Takes an invitation's `code` and a `password`. Takes a `name` and `password`, and returns a bearer `token` that lasts 24 hours |
 | `POST /logout`, `POST /password` | Members | Ends this sign-in. Takes `old_password` and `password`, ends every sign-in and returns a new token |
 | `POST /invitations`, `GET /accounts` | Coordinators | Takes a `name`, and returns a `code` to hand over. Lists the accounts |
-| `PUT /accounts/:id/role` | Coordinators | Sets `role` to `member`, `coordinator` or `admin` |
+| `PUT /accounts/:id/role` | Coordinators | Sets `role` to `member`, `coordinator` or, once the account has joined, `admin` |
 | `POST /accounts/:id/disable`, `…/enable` | Coordinators | Shuts an account out, or lets it back in |
 | `POST /subsystems` | Coordinators | Adds a subsystem with this `name` |
 | `PUT`, `DELETE /subsystems/:name/crew/:id` | Coordinators | Puts a member on a crew, or takes them off it |
@@ -155,6 +158,8 @@ The pages of sign-offs, of open flags and of what's left to sign are only tested
 - Only a sign-off changes what counts as signed, and it adds one record, which names the caller.
 - What counts as signed is just what a subsystem's sign-offs say, read in order. That's true of a new run, and each change keeps it true.
 
+**Making an admin.** Only one route sets a role. It fails to make an admin unless it's told that the account has joined, and its lookup says that only if the accounts library did. That the one is handed the other's answer, and that the failure undoes the change, are only tested.
+
 **Removing an admin** writes to the database only to set a role, disable an account and end invitations. Whom it removes, and what those three writes do, are only tested.
 
 ### Checked at run time
@@ -175,7 +180,7 @@ These are triggers, so the database's owner can still drop or disable them, or d
 - The pages of open flags have each item once, and none looks through the runs before it.
 - A release gives the same record, JSON and CSV after its runs are revised and corrected, and its publisher is removed.
 - Four lists are built at a time, one that has waited 30 s gets 429, one that takes 60 s gets 504, and a crew isn't kept waiting by them. Open flags and releases share those turns, and a release holds one until it's saved.
-- Who may call each route, and the rules for accounts, sign-ins and invitations, including that a code ends when its inviter is disabled or demoted. Passwords, tokens and codes aren't stored or logged as text.
+- Who may call each route, and the rules for accounts, sign-ins and invitations, including that a code ends when its inviter is disabled or demoted, and that an account can be made an admin only after it has joined. Passwords, tokens and codes aren't stored or logged as text.
 - A removed admin's password, tokens and codes stop working, on every copy, through races and crashes. Enabling them gives back only the password. Their flags, sign-offs and the lists stay as they were.
 - The health check gets 503 within 3 s while the database is down or hangs, and 200 once it's back.
 - test/largest.py runs the largest run, shortening, list and release through two copies of the built server, and starts a third with the longest `REMOVE_ADMINS`. test/paging.py follows 300 pages of open flags, and times the first against the last. slow/most_runs.py, which the gate doesn't run, publishes and compares a list of 500,000 runs, and times a crew's revisions during sixty calls for open flags.

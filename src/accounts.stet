@@ -1,6 +1,7 @@
 // Accounts, and signing in at a terminal. Each person chooses their own password, and nobody else
 // can set it afterward, since whoever could would be able to sign flags off in their name.
 
+import error
 import json { Json }
 import server/account { Password }
 import server/auth
@@ -28,7 +29,7 @@ pub fn add_routes(edit router: http.Router<Text>) {
   // A code is never stored, so a retry can't be sent the same one. It gets a new one.
   router.change("POST /invitations", invite, key: :ignored)
   router.read("GET /accounts", list)
-  router.change("PUT /accounts/:id/role", set_role)
+  router.change_after("PUT /accounts/:id/role", look_up_account, set_role)
   router.change("POST /accounts/:id/disable", disable)
   router.change("POST /accounts/:id/enable", enable)
 }
@@ -96,15 +97,37 @@ fn list(_: Staff<Text>, paging: owned.Wanted<100>) -> Page<Account> {
 
 data NewRole is Json { role: Role }
 
-fn set_role(staff: Staff<Text>, edit tx: Tx, id: Str, new: NewRole) {
-  // An account is only saved as an admin if it was found to have joined.
-  claim before members.set_role(_, changed, rank, _, _) { changed == id and rank == new.role.rank }
-  claim if succeeds and new.role == :admin {
+data RoleChange { id: Text, role: Role, has_joined: Bool }
+
+// The library can't show an account inside a transaction. Looking first is safe, since nobody who
+// has joined goes back to being invited.
+fn look_up_account(_: Staff<Text>, _key: http.CallKey, id: Str, new: NewRole) -> RoleChange {
+  claim if succeeds { result.id == id and result.role == new.role }
+  claim if succeeds and result.has_joined {
     any members_sql.get(asked) returned some(member) { asked == id and not member.invited }
   }
 
-  members.set_role(edit tx, id, new.role.rank, members.as_staff(staff), accounts)
-  if new.role.rank < Role.coordinator.rank {
+  has_joined = members_sql.get(id) is some(member) and not member.invited
+  RoleChange { id, role: new.role, has_joined }
+}
+
+fn set_role(staff: Staff<Text>, edit tx: Tx, change: RoleChange) {
+  // An account is only saved as an admin if it was found to have joined.
+  claim if succeeds and change.role == :admin { change.has_joined }
+  claim before members.set_role(_, changed, rank, _, _) {
+    changed == change.id and rank == change.role.rank
+  }
+
+  RoleChange { id, role, has_joined } = change
+  members.set_role(edit tx, id, role.rank, members.as_staff(staff), accounts)
+
+  // Whoever holds the invitation's code could take the account, and no route removes an admin. The
+  // library's own refusals come first, and this one rolls its change back.
+  if role == :admin and not has_joined {
+    fail error.conflict("Only someone who has joined can be made an admin.", code: "not_joined")
+  }
+
+  if role.rank < Role.coordinator.rank {
     invitations.end_all_from(edit tx, access.invitations_for_staff(staff), id)
   }
 }

@@ -1,19 +1,21 @@
 import json
 import net
 import tasks
+import server/db
 import server/scenarios {
   Reply, TestClient, as_user, checkpoint, kill, main_host, run_command, start, start_command,
   becomes_true, anonymous,
 }
+import server/test_db
 import ./helpers {
   Person, add_member, add_shifter, add_subsystem, set_role, signed_in, try_invite, try_join,
-  try_login, with_server,
+  try_login, try_set_role, with_server,
 }
 
 with scenarios
 
 // Eve is an admin on the tracking crew, and has signed blocks 1 and 2 of run 7 as good. She has
-// invited "spare", made it an admin and kept its code.
+// invited "spare" and kept its code, and an earlier version let her make it an admin.
 data Lab { admin: Person, eve: Person, spare_id: Text, spare_code: Text }
 
 fn with_lab(scene: fn(Lab)) {
@@ -28,7 +30,9 @@ fn with_lab(scene: fn(Lab)) {
     expect eve.mark(7, "tracking", "good", [(1, 2)]).status() == 204
     expect eve.sign_off(7, "tracking", 1).status() == 201
     spare = try_invite(eve.client, "spare")
-    set_role(eve.client, spare.text_at("id"), "admin")
+    with db.Pool = db.new_pool(), db.Db = test_db.of_scene() {
+      expect db.execute("update st_member set role = 2 where name = 'spare'") == 1
+    }
 
     scene(Lab {
       admin: Person { id: login.text_at("id"), client: admin },
@@ -98,6 +102,17 @@ test "an admin who hasn't joined can be removed, and their own code ends for goo
     expect try_join(lab.spare_code, "spare's password").status() == 403
     expect try_join(try_invite(admin, "spare").text_at("code"), "spare's password").text_at("role")
       == "member"
+  })
+}
+
+test "an admin who hasn't joined stays one, and a coordinator can't get a code for them" {
+  with_lab(lab => {
+    ann = add_member(lab.admin.client, "ann")
+    set_role(lab.admin.client, ann.id, "coordinator")
+    start([])
+    expect try_invite(ann.client, "spare").status() == 403
+    expect try_set_role(lab.admin.client, lab.spare_id, "admin").status() == 403
+    expect try_join(lab.spare_code, "spare's password").text_at("role") == "admin"
   })
 }
 
