@@ -159,6 +159,20 @@ test "the database takes a sign-off only if it has just the flags that become si
   })
 }
 
+test "the database refuses a sign-off whose flags can't be read, and the crew can still sign" {
+  with_server(() => {
+    ControlRoom { admin, bo, .. } = control_room()
+    _ = bo.mark(7, "calo", "good", [(1, 3)])
+    unreadable = ByHand { signer_id: bo.id, marks: "___", signed: "ggg" }
+    expect unreadable.save() fails error.Error { .. }
+    expect admin.get("/runs/7/flags/calo").json_at("unsigned.good") == stretches([(1, 3)])
+
+    signed = bo.sign_off(7, "calo", 1)
+    expect signed.status() == 201
+    expect admin.get("/runs/7/sign-offs").json_at("items") == "[{signed.body}]"
+  })
+}
+
 test "the database lets no flag become signed or unsigned without a record or a revision" {
   with_server(() => {
     bo = control_room().bo
