@@ -1,4 +1,5 @@
 import error
+import json
 import tasks
 import server/scenarios
 import server/test_db
@@ -107,6 +108,7 @@ data ByHand {
   revision: Int = 1,
   marks: Text = "gg",
   signed: Text = "gg",
+  signed_at: Text = "2027-03-01",
 }
 
 fn ByHand.save(self) {
@@ -114,8 +116,10 @@ fn ByHand.save(self) {
     db.transaction(tx => {
       tx.execute("update flag_sheet set signed = {@signed} where subsystem = 'calo'")
       tx.execute("""
-        insert into sign_off (run_number, subsystem, revision, marks, signer_id, signer_name)
-        values (7, 'calo', {@revision}, {@marks}, {@signer_id}, {@signer_name})
+        insert into sign_off
+          (run_number, subsystem, revision, marks, signer_id, signer_name, signed_at)
+        values (7, 'calo', {@revision}, {@marks}, {@signer_id}, {@signer_name},
+          {@signed_at}::text::timestamptz)
         """)
     })
   }
@@ -170,6 +174,102 @@ test "the database refuses a sign-off whose flags can't be read, and the crew ca
     signed = bo.sign_off(7, "calo", 1)
     expect signed.status() == 201
     expect admin.get("/runs/7/sign-offs").json_at("items") == "[{signed.body}]"
+  })
+}
+
+table Letter | text: Str {
+  good       | "g"
+  bad        | "b"
+  blank      | "-"
+  capital    | "G"
+  underscore | "_"
+  percent    | "%"
+  backslash  | "\\"
+}
+
+table When   | text: Str      | can_be_shown: Bool {
+  today      | "2027-03-01"   | true
+  last_day   | "9999-12-31"   | true
+  far_future | "200000-01-01" | false
+  endless    | "infinity"     | false
+  beginless  | "-infinity"    | false
+}
+
+// Another program flags two blocks at a new revision, and signs them. Its record is the right one,
+// but for any typos.
+data Import { is_good: [Bool; 2], typos: [Letter?; 2], when: When? }
+
+// Returns the flags of a sign-off that's shown, with a letter for each block.
+fn letters_of(flags: Verdicts) -> Text {
+  [1, 2]
+    .map(block => {
+      is_good = flags.good.any(stretch => stretch.first <= block <= stretch.last)
+      is_bad = flags.bad.any(stretch => stretch.first <= block <= stretch.last)
+      if is_good { "g" } else if is_bad { "b" } else { "-" }
+    })
+    .join("")
+}
+
+test "the database takes a sign-off exactly when it reads back as the flags that it signs" (
+  imports: [Import; 12],
+) {
+  set_time_limit(5m)
+  with_server(() => {
+    ControlRoom { admin, bo, .. } = control_room()
+    _ = bo.mark(7, "calo", "good", [(1, 2)])
+    var signed = "--", records = List<Text>()
+    for i, attempt in imports {
+      revision = i + 2
+      marks = attempt.is_good[..].map(is_good => if is_good { "g" } else { "b" }).join("")
+      with db.Pool = db.new_pool(), db.Db = test_db.of_scene() {
+        _ = db.execute("update flag_sheet set marks = {marks}, revision = {revision}")
+      }
+
+      var right = "", record = ""
+      for at in 0..2 {
+        letter = if marks[at] == signed[at] { "-" } else { marks[at..at + 1] }
+        right.add(letter)
+        record.add(attempt.typos[at]?.text else letter)
+      }
+
+      when = attempt.when else :today
+      by_hand = ByHand {
+        signer_id: bo.id,
+        revision,
+        marks: record,
+        signed: marks,
+        signed_at: when.text,
+      }
+
+      if record == right and when.can_be_shown {
+        by_hand.save()
+        signed = marks
+        records.push(right)
+      } else {
+        expect by_hand.save() fails error.Error { .. }
+      }
+    }
+
+    shown = admin.get("/runs/7/sign-offs")
+    expect records == List.filled_by(
+      shown.int_at("items.size"),
+      i => letters_of(json.decode<Verdicts>(shown.json_at("items.{i}.flags"))),
+    )
+  })
+}
+
+test "the database refuses a sign-off whose time can't be shown, or that signs nothing it names" {
+  with_server(() => {
+    bo = control_room().bo
+    _ = bo.mark(7, "calo", "good", [(1, 2)])
+    expect ByHand { signer_id: bo.id, signed_at: "infinity" }.save() fails error.Error { .. }
+    expect bo.sign_off(7, "calo", 1).status() == 201
+
+    // The flag that's changed back is signed already.
+    for verdict in ["bad", "good"] { _ = bo.mark(7, "calo", verdict, [(2, 2)]) }
+    for marks in ["gg", "-g"] {
+      expect ByHand { signer_id: bo.id, revision: 3, marks }.save() fails error.Error { .. }
+    }
   })
 }
 
