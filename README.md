@@ -167,7 +167,8 @@ The database refuses these, from this program or another:
 - An update, a delete or a `TRUNCATE` of sign-offs or releases.
 - A second release with the same name.
 - A sign-off whose signer isn't on that crew as it's made, or has another name.
-- A sign-off that isn't for the current revision, or has a flag that isn't then signed.
+- A sign-off that isn't for the current revision, has a flag that isn't then signed, or names one that was signed already.
+- A sign-off that couldn't be read back, since its flags have a letter other than `g`, `b` or `-`, or its time is outside the years 1 to 9999.
 - A change to what's signed without a sign-off that names just those blocks.
 - A change to flags that doesn't raise their revision, including deleting them or moving them to another run or subsystem.
 

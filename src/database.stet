@@ -191,5 +191,37 @@ pub Migrations is db.Schema {
           execute function refuse_release_change()
         """,
     ),
+    // `sign_off_matches_sheet` takes `marks` as a pattern, which is only exact for these letters.
+    // It's `not valid` because a record that's already stored can't be mended or deleted.
+    db.step(
+      "sign_off_is_readable",
+      """
+        alter table sign_off add constraint sign_off_is_readable
+          check (marks !~ '[^gb-]' and signed_at >= '0001-01-01Z' and signed_at < '10000-01-01Z')
+          not valid
+        """,
+    ),
+    // `signed_only_by_sign_off` checks each block of a record, but only if `signed` changes. If it
+    // doesn't, all that the record names was signed already, so its first block is enough to tell.
+    db.step(
+      "sign_off_repeats_no_flag",
+      """
+        create function check_not_repeated() returns trigger language plpgsql as $$
+          declare block int := length(new.marks) - length(ltrim(new.marks, '-')) + 1;
+          begin
+            -- An unreadable record doesn't say what it signed.
+            if (
+              select substr(marks, block, 1) = substr(new.marks, block, 1) and marks !~ '[^gb-]'
+              from sign_off
+              where (run_number, subsystem) = (new.run_number, new.subsystem)
+                and revision < new.revision and substr(marks, block, 1) not in ('', '-')
+              order by revision desc limit 1)
+            then raise exception 'a sign-off names a flag that was signed already'; end if;
+            return null;
+          end $$;
+        create constraint trigger sign_off_repeats_no_flag after insert on sign_off
+          deferrable initially deferred for each row execute function check_not_repeated()
+        """,
+    ),
   ]
 }

@@ -1,0 +1,43 @@
+// Starting on what an earlier version's database let another program store.
+
+import sql
+import server/scenarios
+import server/test_db
+import ./helpers { add_shifter, signed_in, stretches }
+import ./main
+
+with scenarios
+
+// These end with "create_release".
+const steps_before = 23
+
+fn with_upgrade(rows: Sql, scene: fn()) {
+  test_db.run(
+    main.main,
+    Migrations.steps[..steps_before],
+    settings: ["ADMIN_NAME=admin", "ADMIN_PASSWORD=admin's password"],
+    inserts: [
+      "insert into subsystem values ('calo'); insert into run values (53, '[1,2,4]')",
+      rows,
+    ],
+    scene,
+  )
+}
+
+// As a pattern `\g%` matches `gbb`, so it has a g in the place of a block that was signed as bad.
+const unreadable_sign_off: Sql = """
+  insert into st_member (id, name, login_name, stamp) values ('di', 'di', 'di', '');
+  insert into crew_member values ('calo', 'di');
+  insert into flag_sheet values (53, 'calo', 1, 'gbb');
+  with signing as (update flag_sheet set signed = marks)
+  insert into sign_off (run_number, subsystem, revision, marks, signer_id, signer_name)
+  values (53, 'calo', 1, '\\g%', 'di', 'di')
+  """
+
+test "the server starts beside an unreadable sign-off, and that run can still be signed" {
+  with_upgrade(unreadable_sign_off, () => {
+    ann = add_shifter(signed_in("admin"), "ann", ["calo"])
+    expect ann.mark(53, "calo", "good", [(2, 2)], revision: 1).status() == 204
+    expect ann.sign_off(53, "calo", 2).json_at("flags.good") == stretches([(2, 2)])
+  })
+}
