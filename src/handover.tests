@@ -3,7 +3,7 @@ import json
 import tasks
 import server/scenarios
 import server/test_db
-import ./helpers { ControlRoom, Person, control_room, stretches, with_server }
+import ./helpers { ControlRoom, Person, control_room, refusal, stretches, with_server }
 
 with scenarios
 
@@ -306,6 +306,23 @@ test "an import that replaces a sheet can't have someone sign for flags that the
     }
 
     expect bo.sign_off(7, "calo", 1).json_at("flags.bad") == stretches([(1, 2)])
+  })
+}
+
+test "an import's first flags can't be signed by someone who saw none" {
+  with_server(() => {
+    ControlRoom { admin, bo, .. } = control_room()
+    with db.Pool = db.new_pool(), db.Db = test_db.of_scene() {
+      expect db.execute("insert into flag_sheet values (7, 'calo', 0, 'ggg')") fails error.Error {
+        ..,
+      }
+
+      expect db.execute("insert into flag_sheet values (7, 'calo', 1, 'ggg')") == 1
+    }
+
+    expect refusal(bo.sign_off(7, "calo", 0)) == "409 revised"
+    expect bo.client.patch("/runs/7/flags", `{"flags":{"tracking":{}}}`).status() == 204
+    expect admin.get("/runs/7/flags/tracking").int_at("revision") == 0
   })
 }
 
