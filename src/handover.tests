@@ -363,6 +363,55 @@ test "whatever another program writes, a revision stands for the same flags" (
   })
 }
 
+type SmallRevision = Int where -1 <= it <= 1
+
+table Stored | marks: Str | has_flags: Bool {
+  empty      | ""         | false
+  blanks     | "--"       | false
+  good       | "gg"       | true
+  late_bad   | "-b"       | true
+}
+
+data Upsert { revision: SmallRevision, stored: Stored }
+
+fn Upsert.send(self, edit tx: db.Tx, run: Int) {
+  tx.execute("""
+    insert into flag_sheet values ({run}, 'calo', {@revision}, {@stored.marks})
+    on conflict (run_number, subsystem)
+    do update set revision = excluded.revision, marks = excluded.marks
+    """)
+}
+
+// Each run starts with no flags, and gets two writes, in one transaction or in one each.
+test "whatever another program writes, first flags raise the revision" (
+  runs: [([Upsert; 2], Bool); 8],
+) {
+  set_time_limit(5m)
+  with_server(() => {
+    admin = control_room().admin
+    for i, (writes, are_together) in runs {
+      run = 10 + i
+      expect admin.put("/runs/{run}", `{"blocks":[1,1]}`).status() == 204
+      for together in writes[..].chunks(if are_together { 2 } else { 1 }) {
+        with db.Pool = db.new_pool(), db.Db = test_db.of_scene() {
+          db.transaction(tx => {
+            for write in together { write.send(edit tx, run) }
+          }) catch _ {}
+        }
+
+        shown = admin.get("/runs/{run}/flags/calo")
+        has_flags = shown.json_at("unmarked") != stretches([(1, 2)])
+        expect shown.int_at("revision") >= if has_flags { 1 } else { 0 }
+      }
+
+      // A first write that keeps the rule is taken.
+      if not are_together and writes[0].revision == 1 and writes[0].stored.has_flags {
+        expect admin.get("/runs/{run}/flags/calo").json_at("unmarked") != stretches([(1, 2)])
+      }
+    }
+  })
+}
+
 test "a sign-off that races with the signer's removal is made whole or refused" {
   set_time_limit(5m)
   with_server(() => {
