@@ -24,6 +24,7 @@ None.
 18. A request that gives a subsystem's `revision` never overwrites a change to its flags that was made since.
 19. No route makes an account an admin before it has joined.
 20. Whichever program stores a sign-off, it can be read back as just the flags that it signed.
+21. Whichever program stores them, a subsystem's first flags raise its revision.
 
 ## Other rules
 - If a revision has a block as both good and bad for one subsystem, it's bad. Between revisions, the later one wins, unless it gives a `revision` that isn't the current one.

@@ -171,8 +171,9 @@ The database refuses these, from this program or another:
 - A sign-off that couldn't be read back, since its flags have a letter other than `g`, `b` or `-`, or its time is outside the years 1 to 9999.
 - A change to what's signed without a sign-off that names just those blocks.
 - A change to flags that doesn't raise their revision, including deleting them or moving them to another run or subsystem.
+- A subsystem's first flags at revision 0, or a first revision below 0.
 
-These are triggers, so the database's owner can still drop or disable them, or drop the table. They can't tell which member of a crew another program acts for, and don't check a release that it adds or a run that it shortens.
+These are triggers and constraints, so the database's owner can still drop or disable them, or drop the table. They don't check or repair rows that were stored before they were added. They can't tell which member of a crew another program acts for, and don't check a release that it adds or a run that it shortens.
 
 ### Only tested
 - A plain model of the spec is compared with the whole server, after drawn corrections, revisions, sign-offs and changes of crew in three runs. That covers every interval and luminosity in both formats, ranges of runs, what's left to sign, open flags and who signed what. Another run of it covers which releases are refused, and the lists and changes of the rest. A third shortens and extends a run between its flags and sign-offs, and a fourth revises from terminals that haven't seen the latest flags.

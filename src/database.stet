@@ -223,5 +223,12 @@ pub Migrations is db.Schema {
           deferrable initially deferred for each row execute function check_not_repeated()
         """,
     ),
+    // A subsystem with no sheet is shown at revision 0, with no flags. This isn't a constraint,
+    // which would stop a crew from signing a sheet that was stored before it.
+    db_rules.on_insert(
+      "first_flags_raise_revision",
+      "flag_sheet",
+      "new.revision > 0 or (new.revision = 0 and ltrim(new.marks, '-') = '')",
+    ),
   ]
 }

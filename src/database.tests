@@ -41,3 +41,12 @@ test "the server starts beside an unreadable sign-off, and that run can still be
     expect ann.sign_off(53, "calo", 2).json_at("flags.good") == stretches([(2, 2)])
   })
 }
+
+test "the server starts beside flags at revision 0, and they can still be signed and revised" {
+  with_upgrade("insert into flag_sheet values (53, 'calo', 0, 'ggg')", () => {
+    ann = add_shifter(signed_in("admin"), "ann", ["calo"])
+    expect ann.sign_off(53, "calo", 0).json_at("flags.good") == stretches([(1, 3)])
+    expect ann.mark(53, "calo", "bad", [(2, 2)], revision: 0).status() == 204
+    expect ann.client.get("/runs/53/flags/calo").int_at("revision") == 1
+  })
+}
