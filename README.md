@@ -185,4 +185,4 @@ These are triggers and constraints, so the database's owner can still drop or di
 - Who may call each route, and the rules for accounts, sign-ins and invitations, including that a code ends when its inviter is disabled or demoted, and that an account can be made an admin only after it has joined. Passwords, tokens and codes aren't stored or logged as text.
 - A removed admin's password, tokens and codes stop working, on every copy, through races and crashes. Enabling them gives back only the password. Their flags, sign-offs and the lists stay as they were.
 - The health check gets 503 within 3 s while the database is down or hangs, and 200 once it's back.
-- test/largest.py runs the largest run, shortening, list and release through two copies of the built server, and starts a third with the longest `REMOVE_ADMINS`. test/paging.py follows 300 pages of open flags, and times the first against the last. slow/most_runs.py, which the gate doesn't run, publishes and compares a list of 500,000 runs, and times a crew's revisions during sixty calls for open flags.
+- test/largest.py runs the largest run, shortening, list and release through two copies of the built server, races stale terminals across them, and starts a third with the longest `REMOVE_ADMINS`. test/paging.py follows 300 pages of open flags, and times the first against the last. slow/most_runs.py, which the gate doesn't run, publishes and compares a list of 500,000 runs, and times a crew's revisions during sixty calls for open flags.

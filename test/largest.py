@@ -171,6 +171,25 @@ def check_racing_crews(admin, ann):
     assert found["runs"][0]["intervals"] == [{"first": 1, "last": 200, "luminosity": 200}]
 
 
+def check_stale_terminals(admin, ann):
+    """In each round, terminals on both copies give the same revision for every subsystem."""
+    call("PUT", "/runs/199", {"blocks": [1] * BLOCKS}, admin)
+
+    def mark(seen, block):
+        revision = {name: {"revision": seen, "bad": single_blocks([block])} for name in SUBSYSTEMS}
+        return call("PATCH", "/runs/199/flags", {"flags": revision}, ann, [204, 409], PORTS[block % 2])
+
+    saved = []
+    with timed("five rounds of six stale terminals"), ThreadPoolExecutor(6) as pool:
+        for seen in range(5):
+            blocks = [BLOCKS - 100 * seen - 3 * n for n in range(6)]
+            replies = list(pool.map(mark, [seen] * 6, blocks))
+            assert [reply["code"] for reply in replies if reply] == ["revised"] * 5
+            saved.append(blocks[replies.index("")])
+    sheet = call("GET", "/runs/199/flags/part-99", token=ann)
+    assert sheet["revision"] == 5 and sheet["bad"] == single_blocks(sorted(saved))
+
+
 def check_largest_shortening(admin, ann):
     def record(count, expected=(204,)):
         call("PUT", "/runs/201", {"blocks": [999_999.999999] * count}, admin, expected)
@@ -220,6 +239,7 @@ if __name__ == "__main__":
         check_largest_list(*tokens)
         check_largest_release(*tokens)
         check_racing_crews(*tokens)
+        check_stale_terminals(*tokens)
         check_largest_shortening(*tokens)
         check_racing_shortenings(*tokens)
         check_longest_removal(*tokens)
