@@ -35,6 +35,7 @@ None.
 - A flag counts in a list before it's signed.
 - A flag that's changed back to what was last signed counts as signed again.
 - Any member of a crew may sign its flags, whoever set them. Who set a flag isn't recorded.
+- An unreadable sign-off, or flags at revision 0, that an earlier version's database took from another program stay as they are. That run can still be flagged and signed, but an unreadable sign-off's page gets 500.
 - A revision that has begun may be saved just after its author is taken off the crew.
 - A run can gain blocks, which start unmarked even if it once had them. It can lose those after the last one that any subsystem has flagged, and a recording that would drop more is refused whole, even from a coordinator who is on that crew. A crew that has flagged a block which isn't real can mark it bad, which keeps it out of lists. Recording a run leaves its flags, their revisions and its sign-offs alone.
 - Runs and subsystems are never deleted or renamed. Accounts are disabled and never deleted, since sign-offs name them.

@@ -39,8 +39,8 @@ Without `revision`, the later request wins, and a flag that's changed back to wh
 ## Shortening a run
 If a run was recorded with too many blocks, record it again with the right ones, which may correct their luminosities too:
 
-    call $admin PUT /runs/8 --json '{"blocks": [2, 3, 9, 9]}'
-    call $admin PUT /runs/8 --json '{"blocks": [2, 3.5]}'
+    call $admin PUT /runs/9 --json '{"blocks": [2, 3, 9, 9]}'
+    call $admin PUT /runs/9 --json '{"blocks": [2, 3.5]}'
 
 The blocks past the new end are dropped, and start unmarked if the run grows again. Flags, their revisions and sign-offs stay as they were. A block that any crew has marked good or bad can't be dropped, signed or not. That gets 409 `fewer_blocks`, which names the last such block, and changes nothing. So shorten a run before anyone flags its extra blocks. After that, their crew can mark them bad, which keeps them out of lists.
 
@@ -158,7 +158,11 @@ The pages of sign-offs, of open flags and of what's left to sign are only tested
 - Only a sign-off changes what counts as signed, and it adds one record, which names the caller.
 - What counts as signed is just what a subsystem's sign-offs say, read in order. That's true of a new run, and each change keeps it true.
 
-**Making an admin.** Only one route sets a role. It fails to make an admin unless it's told that the account has joined, and its lookup says that only if the accounts library did. That the one is handed the other's answer, and that the failure undoes the change, are only tested.
+**Making an admin:**
+- No code sets a role but the role's route, and the removal of an admin, which only makes them a member.
+- That route succeeds in making an admin only if its lookup says that the account has joined, and the lookup says so only if the accounts library did.
+
+That the route is handed its own lookup's answer, that a refusal undoes the change, and that someone who has joined can be promoted are only tested.
 
 **Removing an admin** writes to the database only to set a role, disable an account and end invitations. Whom it removes, and what those three writes do, are only tested.
 
