@@ -1,6 +1,9 @@
 import server/scenarios { checkpoint, day, kill, move_clock, start, wait }
 import server/test_db
-import ./helpers { add_member, try_invite, signed_in, try_join, try_login, with_server }
+import ./helpers {
+  add_coordinator, add_member, signed_in, try_invite, try_join, try_login, try_set_role,
+  with_server,
+}
 
 with scenarios
 
@@ -60,11 +63,9 @@ test "an invitation can't take over an account that's in use or disabled" {
 test "a coordinator who has been shut out can't come back by an invitation that they kept" {
   with_server(() => {
     admin = signed_in("admin")
-    ann = add_member(admin, "ann")
-    expect admin.put("/accounts/{ann.id}/role", `{"role":"coordinator"}`).status() == 204
+    ann = add_coordinator(admin, "ann")
     kept = try_invite(ann.client, "spare")
-    role = "/accounts/{kept.text_at("id")}/role"
-    expect ann.client.put(role, `{"role":"coordinator"}`).status() == 204
+    expect try_set_role(ann.client, kept.text_at("id"), "coordinator").status() == 204
 
     expect admin.post("/accounts/{ann.id}/disable", "").status() == 204
     expect try_join(kept.text_at("code"), "ann's way back").status() == 403
@@ -130,7 +131,7 @@ test "a coordinator manages only accounts of a lower rank" {
     admin = signed_in("admin")
     (ann, bo) = (add_member(admin, "ann"), add_member(admin, "bo"))
     expect try_invite(ann.client, "cy").status() == 403
-    expect admin.put("/accounts/{ann.id}/role", `{"role":"coordinator"}`).status() == 204
+    expect try_set_role(admin, ann.id, "coordinator").status() == 204
     expect ann.client.put("/accounts/{bo.id}/role", `{"role":"admin"}`).status() == 403
 
     expect ann.client.post("/accounts/{bo.id}/disable", "").status() == 204

@@ -8,7 +8,7 @@ import server/scenarios {
 }
 import server/test_db
 import ./helpers {
-  Person, add_member, add_shifter, add_subsystem, set_role, signed_in, try_invite, try_join,
+  Person, add_coordinator, add_shifter, add_subsystem, set_role, signed_in, try_invite, try_join,
   try_login, try_set_role, with_server,
 }
 
@@ -107,8 +107,7 @@ test "an admin who hasn't joined can be removed, and their own code ends for goo
 
 test "an admin who hasn't joined stays one, and a coordinator can't get a code for them" {
   with_lab(lab => {
-    ann = add_member(lab.admin.client, "ann")
-    set_role(lab.admin.client, ann.id, "coordinator")
+    ann = add_coordinator(lab.admin.client, "ann")
     start([])
     expect try_invite(ann.client, "spare").status() == 403
     expect try_set_role(lab.admin.client, lab.spare_id, "admin").status() == 403
@@ -118,8 +117,7 @@ test "an admin who hasn't joined stays one, and a coordinator can't get a code f
 
 test "a listed coordinator keeps their role, sign-in and codes" {
   with_lab(lab => {
-    ann = add_member(lab.admin.client, "ann")
-    set_role(lab.admin.client, ann.id, "coordinator")
+    ann = add_coordinator(lab.admin.client, "ann")
     code = try_invite(ann.client, "bo").text_at("code")
     start(["REMOVE_ADMINS={ann.id},{lab.eve.id}"])
 

@@ -1,9 +1,7 @@
 import tasks
 import server/scenarios { TestClient }
-import ./helpers {
-  ControlRoom, Person, add_member, add_shifter, add_subsystem, control_room, publish, refusal,
-  set_role, signed_in, stretches, with_server,
-}
+import ./helpers { Person, add_coordinator, add_to_crew, publish, refusal, stretches, with_server }
+import ./rooms { ControlRoom, control_room }
 
 with scenarios
 
@@ -80,43 +78,37 @@ test "revisions that are made at once are all kept" {
 
 // ## Saying which flags were seen
 
-// Ann and Bob are on the crews of calo and tracking. Cy is a coordinator, on no crew.
-data Shift { ann: Person, bob: Person, cy: TestClient }
-
-// Run 60 has blocks of 1, 2 and 4. Ann has marked them good for calo, at revision 1, and signed.
-fn signed_shift() -> Shift {
-  admin = signed_in("admin")
-  for name in ["calo", "tracking"] { expect add_subsystem(admin, name).status() == 201 }
-  expect admin.put("/runs/60", `{"blocks":[1,2,4]}`).status() == 204
-  cy = add_member(admin, "cy")
-  set_role(admin, cy.id, "coordinator")
-
-  ann = add_shifter(admin, "ann", ["calo", "tracking"])
-  expect ann.mark(60, "calo", "good", [(1, 3)]).status() == 204
-  expect ann.sign_off(60, "calo", 1).status() == 201
-  Shift { ann, bob: add_shifter(admin, "bob", ["calo", "tracking"]), cy: cy.client }
+// Ann is on calo's crew too. Run 7 has blocks of 1, 2 and 4, which she has marked good for calo, at
+// revision 1, and signed.
+fn room_with_signed_run() -> ControlRoom {
+  room = control_room("[1,2,4]")
+  add_to_crew(room.admin, room.ann.id, "calo")
+  expect room.ann.mark(7, "calo", "good", [(1, 3)]).status() == 204
+  expect room.ann.sign_off(7, "calo", 1).status() == 201
+  room
 }
 
-const study = "subsystems=calo&first_run=60&last_run=60"
+const study = "subsystems=calo&first_run=7&last_run=7"
 
 test "a stale terminal is told to look again, and doesn't erase a bad flag" {
   with_server(() => {
-    Shift { ann, bob, cy } = signed_shift()
-    expect bob.mark(60, "calo", "bad", [(2, 2)], revision: 1).status() == 204
-    expect refusal(ann.mark(60, "calo", "good", [(1, 3)], revision: 1)) == "409 revised"
+    ControlRoom { admin, ann, bo } = room_with_signed_run()
+    expect bo.mark(7, "calo", "bad", [(2, 2)], revision: 1).status() == 204
+    expect refusal(ann.mark(7, "calo", "good", [(1, 3)], revision: 1)) == "409 revised"
 
-    kept = cy.get("/runs/60/flags/calo")
+    kept = admin.get("/runs/7/flags/calo")
     expect kept.int_at("revision") == 2 and kept.json_at("bad") == stretches([(2, 2)])
     expect kept.json_at("unsigned.bad") == stretches([(2, 2)])
-    expect cy.get("/good-runs.csv?{study}").body.lines()[1..]
-      == ["60,1,1,1.000000", "60,3,3,4.000000"]
-    expect refusal(publish(cy, "v1", ["calo"], 60, 60)) == "409 not_ready"
+    expect admin.get("/good-runs.csv?{study}").body.lines()[1..]
+      == ["7,1,1,1.000000", "7,3,3,4.000000"]
+    cy = add_coordinator(admin, "cy").client
+    expect refusal(publish(cy, "v1", ["calo"], 7, 7)) == "409 not_ready"
 
-    expect ann.mark(60, "calo", "good", [(1, 3)], revision: 2).status() == 204
-    changed_back = cy.get("/runs/60/flags/calo")
+    expect ann.mark(7, "calo", "good", [(1, 3)], revision: 2).status() == 204
+    changed_back = admin.get("/runs/7/flags/calo")
     expect changed_back.int_at("revision") == 3
     expect changed_back.json_at("unsigned") == `{"good":[],"bad":[]}`
-    expect cy.get("/good-runs?{study}").json_at("luminosity") == "7.000000"
+    expect admin.get("/good-runs?{study}").json_at("luminosity") == "7.000000"
   })
 }
 
@@ -129,9 +121,9 @@ fn for_both(revision: Str, last: Int = 1) -> Text {
 
 test "one stale subsystem stops a whole revision, even if it would change no flag of its own" {
   with_server(() => {
-    Shift { ann, bob, cy } = signed_shift()
-    path = "/runs/60/flags"
-    expect bob.mark(60, "calo", "bad", [(2, 2)]).status() == 204
+    ControlRoom { admin, ann, bo } = room_with_signed_run()
+    path = "/runs/7/flags"
+    expect bo.mark(7, "calo", "bad", [(2, 2)]).status() == 204
     for revision in ["1", "3", "0", "-1"] {
       expect refusal(ann.client.patch(path, for_both(revision))) == "409 revised"
     }
@@ -140,29 +132,29 @@ test "one stale subsystem stops a whole revision, even if it would change no fla
       expect ann.client.patch(path, for_both(revision)).status() == 400
     }
 
-    untouched = cy.get("{path}/tracking")
+    untouched = admin.get("{path}/tracking")
     expect untouched.int_at("revision") == 0
     expect untouched.json_at("unmarked") == stretches([(1, 3)])
 
     expect ann.client.patch(path, for_both("2")).status() == 204
-    expect cy.get("{path}/tracking").int_at("revision") == 1
-    expect cy.get("{path}/calo").int_at("revision") == 2
+    expect admin.get("{path}/tracking").int_at("revision") == 1
+    expect admin.get("{path}/calo").int_at("revision") == 2
   })
 }
 
 test "a stale revision gets any other refusal first, even a later subsystem's" {
   with_server(() => {
-    Shift { ann, bob, cy } = signed_shift()
-    path = "/runs/60/flags"
-    expect bob.mark(60, "calo", "bad", [(2, 2)]).status() == 204
-    expect cy.patch(path, for_both("1")).status() == 403
+    ControlRoom { admin, ann, bo } = room_with_signed_run()
+    path = "/runs/7/flags"
+    expect bo.mark(7, "calo", "bad", [(2, 2)]).status() == 204
+    expect add_coordinator(admin, "cy").client.patch(path, for_both("1")).status() == 403
     expect refusal(ann.client.patch(path, for_both("1", last: 4))) == "400 bad_interval"
     expect ann.client.patch("/runs/61/flags", for_both("1")).status() == 404
 
     stale = `{"flags":{"calo":{"revision":1}`
     expect refusal(ann.client.patch(path, stale + `,"tracking":{"bad":[{"first":4,"last":4}]}}}`))
       == "400 bad_interval"
-    expect refusal(ann.client.patch(path, stale + `,"muon":{}}}`)) == "403 not_on_crew"
+    expect refusal(ann.client.patch(path, stale + `,"trigger":{}}}`)) == "403 not_on_crew"
     expect refusal(ann.client.patch(path, stale + "}}")) == "409 revised"
   })
 }
@@ -170,8 +162,8 @@ test "a stale revision gets any other refusal first, even a later subsystem's" {
 test "of two who revise the same flags at once, one is saved, and its retry gets the same reply" {
   set_time_limit(5m)
   with_server(() => {
-    Shift { ann, bob, cy } = signed_shift()
-    crew = [ann, bob].map(person => Person {
+    ControlRoom { admin, ann, bo } = room_with_signed_run()
+    crew = [ann, bo].map(person => Person {
       id: person.id,
       client: person.client.with_header("idempotency-key", "k"),
     })
@@ -179,13 +171,13 @@ test "of two who revise the same flags at once, one is saved, and its retry gets
     blocks = [(1, 1), (3, 3)]
     replies = simulate(
       only: [],
-      () => tasks.map_index(2, i => crew[i].mark(60, "calo", "bad", [blocks[i]], revision: 1)),
+      () => tasks.map_index(2, i => crew[i].mark(7, "calo", "bad", [blocks[i]], revision: 1)),
     )
 
     saved = if replies[0].status() == 204 { 0 } else { 1 }
     expect replies[saved].status() == 204 and refusal(replies[1 - saved]) == "409 revised"
-    expect crew[saved].mark(60, "calo", "bad", [blocks[saved]], revision: 1).status() == 204
-    expect cy.get("/good-runs?{study}").json_at("luminosity") == ["6.000000", "3.000000"][saved]
-    expect cy.get("/runs/60/flags/calo").int_at("revision") == 2
+    expect crew[saved].mark(7, "calo", "bad", [blocks[saved]], revision: 1).status() == 204
+    expect admin.get("/good-runs?{study}").json_at("luminosity") == ["6.000000", "3.000000"][saved]
+    expect admin.get("/runs/7/flags/calo").int_at("revision") == 2
   })
 }

@@ -3,7 +3,8 @@ import json
 import tasks
 import server/scenarios
 import server/test_db
-import ./helpers { ControlRoom, Person, control_room, refusal, stretches, with_server }
+import ./helpers { Person, refusal, stretches, with_server }
+import ./rooms { ControlRoom, control_room }
 
 with scenarios
 

@@ -3,7 +3,7 @@
 import tasks
 import server/scenarios
 import ./helpers {
-  Person, add_member, refusal, set_role, signed_in, try_invite, try_join, try_login, try_set_role,
+  add_coordinator, refusal, set_role, signed_in, try_invite, try_join, try_login, try_set_role,
   with_server,
 }
 
@@ -24,12 +24,6 @@ data Standing { is_coordinator: Bool = true, is_disabled: Bool = false }
 fn Standing.may_invite(self) -> Bool { @is_coordinator and not @is_disabled }
 
 data Code { text: Text, inviter: Inviter, guest: Guest, is_open: Bool = true }
-
-fn add_coordinator(admin: scenarios.TestClient, name: Str) -> Person {
-  person = add_member(admin, name)
-  set_role(admin, person.id, "coordinator")
-  person
-}
 
 test "a code works exactly when it's the latest, and its inviter has been able to invite ever since" (
   steps: [Step; 5],

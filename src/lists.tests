@@ -2,7 +2,8 @@ import tasks
 import server/db
 import server/scenarios { anonymous, set_peer, wait }
 import server/test_db
-import ./helpers { ControlRoom, Timed, add_member, control_room, stretches, timed, with_server }
+import ./helpers { Timed, add_member, timed, with_server }
+import ./rooms { ControlRoom, control_room }
 
 with scenarios
 

@@ -6,10 +6,8 @@ import server/access_test { Customer }
 import server/db
 import server/scenarios { anonymous, becomes_true, set_peer, silence_connections, wait }
 import server/test_db
-import ./helpers {
-  ControlRoom, Person, add_member, add_shifter, add_subsystem, control_room, publish, signed_in,
-  with_server,
-}
+import ./helpers { add_member, add_shifter, add_subsystem, publish, signed_in, with_server }
+import ./rooms { ControlRoom, control_room }
 
 with scenarios
 

@@ -4,7 +4,8 @@ import json { Json }
 import server/db
 import server/scenarios { Reply, TestClient }
 import server/test_db
-import ./helpers { ControlRoom, Person, control_room, publish, refusal, with_server }
+import ./helpers { Person, publish, refusal, with_server }
+import ./rooms { ControlRoom, control_room }
 
 with scenarios
 

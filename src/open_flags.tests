@@ -2,10 +2,8 @@ import tasks
 import server/db
 import server/scenarios { Reply, anonymous, set_peer, wait }
 import server/test_db
-import ./helpers {
-  Spring, Winter, add_member, left_to_mark, refusal, stretches, timed, too_long_spring,
-  unfinished_winter, with_server,
-}
+import ./helpers { add_member, refusal, stretches, timed, with_server }
+import ./rooms { ControlRoom, left_to_mark, room_with_open_flags, room_with_overlong_run }
 
 with scenarios
 
@@ -19,7 +17,7 @@ fn places(page: Reply) -> List<Text> {
 
 test "anyone with an account sees what's unmarked or unsigned, even in a run that a crew forgot" {
   with_server(() => {
-    analyst = add_member(unfinished_winter().admin, "cy").client
+    analyst = add_member(room_with_open_flags().admin, "cy").client
     path = "/open-flags?subsystems=tracking,calo&first_run=6&last_run=8"
     expect analyst.get(path).json_at("items")
       == `[{"run":7,"subsystem":"calo","unmarked":[{"first":5,"last":5}],`
@@ -36,15 +34,15 @@ test "anyone with an account sees what's unmarked or unsigned, even in a run tha
 
 test "a signed run is open if a block was skipped, or is added" {
   with_server(() => {
-    Winter { admin, ann } = unfinished_winter()
+    ControlRoom { admin, bo, .. } = room_with_open_flags()
     path = "/open-flags?subsystems=calo&first_run=8&last_run=8"
-    _ = ann.mark(8, "calo", "good", [(2, 2)])
-    ann.sign_latest(8, "calo")
+    _ = bo.mark(8, "calo", "good", [(2, 2)])
+    bo.sign_latest(8, "calo")
     expect admin.get(path).json_at("items.0.unmarked") == stretches([(1, 1)])
 
-    _ = ann.mark(8, "calo", "bad", [(1, 1)])
+    _ = bo.mark(8, "calo", "bad", [(1, 1)])
     expect admin.get(path).json_at("items.0.unsigned.bad") == stretches([(1, 1)])
-    ann.sign_latest(8, "calo")
+    bo.sign_latest(8, "calo")
     expect admin.get(path).json_at("items") == "[]"
 
     _ = admin.put("/runs/8", `{"blocks":[2,3,4]}`)
@@ -54,13 +52,13 @@ test "a signed run is open if a block was skipped, or is added" {
 
 test "a dropped block isn't open, even if another program had stored it as unmarked" {
   with_server(() => {
-    Winter { admin, ann } = unfinished_winter()
+    ControlRoom { admin, bo, .. } = room_with_open_flags()
     expect admin.put("/runs/10", `{"blocks":[2,3]}`).status() == 204
     with db.Pool = db.new_pool(), db.Db = test_db.of_scene() {
       _ = db.execute("insert into flag_sheet values (10, 'calo', 1, 'g-', '')")
     }
 
-    ann.sign_latest(10, "calo")
+    bo.sign_latest(10, "calo")
     expect admin.put("/runs/10", `{"blocks":[2]}`).status() == 204
     expect admin.get("/open-flags?subsystems=calo&first_run=10").json_at("items") == "[]"
   })
@@ -68,7 +66,7 @@ test "a dropped block isn't open, even if another program had stored it as unmar
 
 test "open flags come in pages, by run and then by name" {
   with_server(() => {
-    admin = unfinished_winter().admin
+    admin = room_with_open_flags().admin
     var expected: List<Text> = ["9 calo", "9 tracking"]
     for number in 100..=159 {
       expect admin.put("/runs/{number}", `{"blocks":[1]}`).status() == 204
@@ -101,14 +99,14 @@ test "the pages have each open item once, and none looks through the runs before
 ) {
   set_time_limit(5m)
   with_server(() => {
-    Winter { admin, ann } = unfinished_winter()
+    ControlRoom { admin, bo, .. } = room_with_open_flags()
     var expected: List<Text> = ["9 calo", "9 tracking"]
     for number in 10..=14 {
       expect admin.put("/runs/{number}", `{"blocks":[1]}`).status() == 204
       for at, subsystem in ["calo", "tracking"] {
         reached = progress[number - 10][at]
-        if reached != :untouched { _ = ann.mark(number, subsystem, "good", [(1, 1)]) }
-        if reached == :signed { ann.sign_latest(number, subsystem) }
+        if reached != :untouched { _ = bo.mark(number, subsystem, "good", [(1, 1)]) }
+        if reached == :signed { bo.sign_latest(number, subsystem) }
         if reached != :signed and number <= last_run { expected.push("{number} {subsystem}") }
       }
     }
@@ -136,14 +134,14 @@ const run_7 = "/open-flags?subsystems=tracking,calo&first_run=7&last_run=7"
 
 test "open flags wait up to 30 s for one of the lists' four turns, and a crew doesn't" {
   with_server(() => {
-    Spring { admin, ann } = too_long_spring()
+    ControlRoom { admin, bo, .. } = room_with_overlong_run()
     with db.Pool = db.new_pool(), db.Db = test_db.of_scene() {
       _ = db.execute("insert into run select number, '[1]' from generate_series(8, 800) number")
     }
 
     set_peer("sql", :slow(350ms))  // A list now takes about 40 s.
     analyst = admin.with_timeout(2m)
-    alone = timed(() => ann.mark(8, "tracking", "good", [(1, 1)]))
+    alone = timed(() => bo.mark(8, "tracking", "good", [(1, 1)]))
     _ = tasks.all(
       () => tasks.map_index(
         4,
@@ -162,7 +160,7 @@ test "open flags wait up to 30 s for one of the lists' four turns, and a crew do
       },
       () => {
         wait(10s)
-        flagged = timed(() => ann.mark(8, "tracking", "bad", [(1, 1)]))
+        flagged = timed(() => bo.mark(8, "tracking", "bad", [(1, 1)]))
 
         // It may have to open a connection, but doesn't wait for a list to end.
         expect flagged.reply.status() == 204 and flagged.took < alone.took + 3s
@@ -174,7 +172,7 @@ test "open flags wait up to 30 s for one of the lists' four turns, and a crew do
 // Another program's lock holds up open flags for 70 s, and not a crew's revision.
 test "open flags hold their turns, leave a crew its connections, and are stopped after a minute" {
   with_server(() => {
-    Spring { admin, ann } = too_long_spring()
+    ControlRoom { admin, bo, .. } = room_with_overlong_run()
     analyst = admin.with_timeout(2m)
     (_, replies, _) = tasks.all(
       () => with db.Pool = db.new_pool(), db.Db = test_db.of_scene() {
@@ -192,7 +190,7 @@ test "open flags hold their turns, leave a crew its connections, and are stopped
       }),
       () => {
         wait(3s)
-        flagged = timed(() => ann.mark(7, "tracking", "bad", [(1, 1)]))
+        flagged = timed(() => bo.mark(7, "tracking", "bad", [(1, 1)]))
         expect flagged.reply.status() == 204 and flagged.took < 1s
         expect refusal(analyst.get("/good-runs?subsystems=calo")) == "429 busy"
       },

@@ -2,26 +2,24 @@ import tasks
 import server/db
 import server/scenarios { TestClient, anonymous, move_clock, set_peer, wait }
 import server/test_db
-import ./helpers {
-  Winter, add_member, publish, published_winter, refusal, release_names, set_role, timed,
-  unfinished_winter, with_server,
-}
+import ./helpers { add_coordinator, publish, refusal, release_names, set_role, timed, with_server }
+import ./rooms { ControlRoom, room_with_open_flags, room_with_release }
 
 with scenarios
 
 test "a list is published once every block of its runs is marked and signed" {
   with_server(() => {
-    Winter { admin, ann } = unfinished_winter()
+    ControlRoom { admin, bo, .. } = room_with_open_flags()
     expect refusal(publish(admin, "winter-v1")) == "409 not_ready"
     expect admin.get("/releases").json_at("items") == "[]"
 
     // All that's left to sign is a bad flag, which is in no list. Run 9 stays open.
-    _ = ann.mark(7, "calo", "bad", [(5, 5)])
-    _ = ann.mark(8, "calo", "good", [(1, 2)])
-    for subsystem in ["tracking", "calo"] { ann.sign_latest(8, subsystem) }
+    _ = bo.mark(7, "calo", "bad", [(5, 5)])
+    _ = bo.mark(8, "calo", "good", [(1, 2)])
+    for subsystem in ["tracking", "calo"] { bo.sign_latest(8, subsystem) }
     expect refusal(publish(admin, "winter-v1")) == "409 not_ready"
 
-    ann.sign_latest(7, "calo")
+    bo.sign_latest(7, "calo")
     published = publish(admin, "winter-v1")
     expect published.status() == 201
     expect published.body
@@ -32,19 +30,19 @@ test "a list is published once every block of its runs is marked and signed" {
         + published.json_at("published_at")
         + "}"
     expect published.text_at("published_at").starts_with("2027-03-01T09:0")
-    expect ann.client.get("/releases/winter-v1").body == published.body
-    expect ann.client.get("/releases").json_at("items") == "[{published.body}]"
+    expect bo.client.get("/releases/winter-v1").body == published.body
+    expect bo.client.get("/releases").json_at("items") == "[{published.body}]"
   })
 }
 
 test "a list with no block is refused, and its name stays free" {
   with_server(() => {
-    Winter { admin, ann } = published_winter()
-    _ = ann.mark(8, "calo", "bad", [(1, 2)])
+    ControlRoom { admin, bo, .. } = room_with_release()
+    _ = bo.mark(8, "calo", "bad", [(1, 2)])
     expect refusal(publish(admin, "late", first_run: 8)) == "409 not_ready"
     expect publish(admin, "other", ["tracking", "tracking"]).json_at("subsystems") == `["tracking"]`
 
-    ann.sign_latest(8, "calo")
+    bo.sign_latest(8, "calo")
     expect refusal(publish(admin, "late", first_run: 8)) == "409 empty_list"
     expect refusal(publish(admin, "late", first_run: 20, last_run: 30)) == "409 empty_list"
     published = publish(admin, "late", ["tracking"], first_run: 8)
@@ -61,15 +59,14 @@ test "a list with no block is refused, and its name stays free" {
 
 test "only a coordinator publishes, and only under a new name" {
   with_server(() => {
-    Winter { admin, ann } = published_winter()
-    expect publish(ann.client, "winter-v2").status() == 403
+    ControlRoom { admin, bo, .. } = room_with_release()
+    expect publish(bo.client, "winter-v2").status() == 403
     expect publish(anonymous(), "winter-v2").status() == 401
     expect refusal(publish(admin, "winter-v1")) == "409 taken"
     expect refusal(publish(admin, "winter-v1", last_run: 9)) == "409 taken"
     expect refusal(publish(admin, "winter-v2", last_run: 9)) == "409 not_ready"
 
-    cy = add_member(admin, "cy")
-    set_role(admin, cy.id, "coordinator")
+    cy = add_coordinator(admin, "cy")
     expect publish(cy.client, "winter-v2").text_at("published_by.name") == "cy"
 
     expect admin.get("/releases/spring").status() == 404
@@ -82,9 +79,9 @@ test "only a coordinator publishes, and only under a new name" {
 
 test "a mistake in a request gets 400, even if its name is taken" {
   with_server(() => {
-    admin = published_winter().admin
+    admin = room_with_release().admin
     for name in ["Winter", "", "w".repeat(41)] { expect publish(admin, name).status() == 400 }
-    mistakes: List<List<Str>> = [[], ["muon"], ["calo", "Calo"], ["tracking,calo"], [""]]
+    mistakes: List<List<Str>> = [[], ["trigger"], ["calo", "Calo"], ["tracking,calo"], [""]]
     for subsystems in mistakes {
       expect refusal(publish(admin, "winter-v1", subsystems)) == "400 unknown_subsystem"
     }
@@ -108,14 +105,14 @@ test "a mistake in a request gets 400, even if its name is taken" {
 
 test "a retry gets the first reply, even once the flags have changed" {
   with_server(() => {
-    Winter { admin, ann } = published_winter()
+    ControlRoom { admin, bo, .. } = room_with_release()
     retrying = admin.with_header("idempotency-key", "k")
     expect refusal(publish(retrying, "winter-v2", last_run: 9)) == "409 not_ready"
     first = publish(retrying, "winter-v2")
     expect first.status() == 201
     expect refusal(publish(retrying, "winter-v3")) == "409 key_reused"
 
-    _ = ann.mark(8, "calo", "bad", [(1, 1)])
+    _ = bo.mark(8, "calo", "bad", [(1, 1)])
     again = publish(retrying, "winter-v2")
     expect again.status() == 201 and again.body == first.body
     expect refusal(publish(retrying, "winter-v3")) == "409 key_reused"
@@ -126,7 +123,7 @@ test "a retry gets the first reply, even once the flags have changed" {
 
 test "releases are listed in the order that they were published, even if the clock is set back" {
   with_server(() => {
-    admin = published_winter().admin
+    admin = room_with_release().admin
     move_clock(-1h)
     expect publish(admin, "winter-v2").text_at("published_at").starts_with("2027-03-01T08:0")
     expect release_names(admin) == ["winter-v1", "winter-v2"]
@@ -139,14 +136,14 @@ fn rows_of(reader: TestClient, name: Str) -> List<Text> {
   reader.get("/releases/{name}/good-runs.csv").body.lines()[1..].map(line => copy line)
 }
 
-const winter_rows: List<Text> = ["7,1,2,2.750000", "7,4,4,1.100000", "8,1,2,5.000000"]
+const released_rows: List<Text> = ["7,1,2,2.750000", "7,4,4,1.100000", "8,1,2,5.000000"]
 
 // Block 3 was signed as bad, so a list that has it was never ready.
 test "while a flag is switched back and forth, a name is published once, and only what's signed" {
   set_time_limit(5m)
   with_server(() => {
-    Winter { admin, ann } = published_winter()
-    for verdict in ["bad", "good"] { _ = ann.mark(8, "calo", verdict, [(1, 1)]) }
+    ControlRoom { admin, bo, .. } = room_with_release()
+    for verdict in ["bad", "good"] { _ = bo.mark(8, "calo", verdict, [(1, 1)]) }
 
     (_, winners) = simulate(
       only: [],
@@ -154,7 +151,7 @@ test "while a flag is switched back and forth, a name is published once, and onl
         () => {
           for turn in 0..12 {
             verdict = if turn % 2 == 0 { "good" } else { "bad" }
-            expect ann.mark(7, "tracking", verdict, [(3, 3)]).status() == 204
+            expect bo.mark(7, "tracking", verdict, [(3, 3)]).status() == 204
           }
         },
         () => List.filled_by(6, i => {
@@ -169,14 +166,14 @@ test "while a flag is switched back and forth, a name is published once, and onl
 
     names = release_names(admin)
     expect names[1..] == winners.filter_map(name => copy name)
-    for name in names { expect rows_of(admin, name) == winter_rows }
+    for name in names { expect rows_of(admin, name) == released_rows }
   })
 }
 
 test "of two requests for one name at once, the second is told it's taken, unless it's a retry" {
   set_time_limit(5m)
   with_server(() => {
-    admin = published_winter().admin
+    admin = room_with_release().admin
     is_retry = each(false, true)
     client = if is_retry { admin.with_header("idempotency-key", "k") } else { copy admin }
     replies = simulate(only: [], () => tasks.map_index(2, _ => publish(client, "winter-v2")))
@@ -196,7 +193,7 @@ test "of two requests for one name at once, the second is told it's taken, unles
 test "whatever fails, a retry leaves one whole release" {
   set_time_limit(5m)
   with_server(() => {
-    admin = published_winter().admin
+    admin = room_with_release().admin
     retrying = admin.with_header("idempotency-key", "k")
     first = simulate(() => publish(retrying, "winter-v2"))
 
@@ -204,7 +201,7 @@ test "whatever fails, a retry leaves one whole release" {
     expect again.status() == 201
     if first.end is :status(201) { expect again.body == first.body }
     expect release_names(admin) == ["winter-v1", "winter-v2"]
-    expect rows_of(admin, "winter-v2") == winter_rows
+    expect rows_of(admin, "winter-v2") == released_rows
   })
 }
 
@@ -212,9 +209,9 @@ test "whatever fails, a retry leaves one whole release" {
 
 // Adds runs 10 to 800, which nobody needs to flag again, and publishes runs 1 to 800 as "long".
 // Then it slows the database down, so that by default their list takes about 40 s.
-fn with_slow_lists(delay: Duration = 350ms, scene: fn(Winter)) {
+fn with_slow_lists(delay: Duration = 350ms, scene: fn(ControlRoom)) {
   with_server(() => {
-    Winter { admin, ann } = published_winter()
+    ControlRoom { admin, ann, bo } = room_with_release()
     with db.Pool = db.new_pool(), db.Db = test_db.of_scene() {
       _ = db.execute("insert into run select number, '[1]' from generate_series(10, 800) number")
       db.transaction(tx => {
@@ -222,14 +219,14 @@ fn with_slow_lists(delay: Duration = 350ms, scene: fn(Winter)) {
         tx.execute("update flag_sheet set signed = marks where run_number > 8")
         tx.execute("""
           insert into sign_off (run_number, subsystem, revision, marks, signer_id, signer_name)
-          select number, 'calo', 1, 'b', {ann.id}, 'ann' from run where number > 8
+          select number, 'calo', 1, 'b', {bo.id}, 'bo' from run where number > 8
           """)
       })
     }
 
     expect publish_long(admin.with_header("idempotency-key", "long"), "long") == "201"
     set_peer("sql", :slow(delay))
-    scene(Winter { admin: admin.with_timeout(2m), ann })
+    scene(ControlRoom { admin: admin.with_timeout(2m), ann, bo })
   })
 }
 
@@ -240,15 +237,15 @@ fn publish_long(client: TestClient, name: Str) -> Text {
 
 // Runs 7 and 800 are in the first and the last batch, and both are changed between those reads.
 test "a release and its changes each show one moment, while crews go on revising" {
-  with_slow_lists(winter => {
-    Winter { admin, ann } = winter
+  with_slow_lists(room => {
+    ControlRoom { admin, bo, .. } = room
     (published, changes, _) = tasks.all(
       () => timed(() => publish(admin, "slow", ["calo"], 1, 800)),
       () => admin.get("/releases/long/changes"),
       () => {
         wait(8s)
-        expect ann.mark(7, "calo", "bad", [(1, 1)]).status() == 204
-        expect ann.mark(800, "calo", "good", [(1, 1)]).status() == 204
+        expect bo.mark(7, "calo", "bad", [(1, 1)]).status() == 204
+        expect bo.mark(800, "calo", "good", [(1, 1)]).status() == 204
       },
     )
 
@@ -261,8 +258,8 @@ test "a release and its changes each show one moment, while crews go on revising
 }
 
 test "publishing and changes are stopped after a minute, and the name stays free" {
-  with_slow_lists(delay: 700ms, winter => {
-    admin = winter.admin
+  with_slow_lists(delay: 700ms, room => {
+    admin = room.admin
     published = timed(() => publish(admin, "slow", ["calo"], 1, 800))
 
     // A stopped request loses its connection, and opening one takes several slow round trips.
@@ -279,9 +276,9 @@ test "publishing and changes are stopped after a minute, and the name stays free
 }
 
 test "releases share the four turns with lists, and don't keep a crew waiting" {
-  with_slow_lists(winter => {
-    Winter { admin, ann } = winter
-    alone = timed(() => ann.mark(7, "tracking", "good", [(1, 1)]))
+  with_slow_lists(room => {
+    ControlRoom { admin, bo, .. } = room
+    alone = timed(() => bo.mark(7, "tracking", "good", [(1, 1)]))
     paths = [
       "/good-runs?subsystems=calo", "/releases/long/changes", "/releases/long/good-runs",
       "/releases/long/good-runs.csv",
@@ -301,7 +298,7 @@ test "releases share the four turns with lists, and don't keep a crew waiting" {
       },
       () => {
         wait(10s)
-        flagged = timed(() => ann.mark(7, "tracking", "bad", [(2, 2)]))
+        flagged = timed(() => bo.mark(7, "tracking", "bad", [(2, 2)]))
 
         // It may have to open a connection, but doesn't wait for a list to end.
         expect flagged.reply.status() == 204 and flagged.took < alone.took + 3s
@@ -314,7 +311,7 @@ test "releases share the four turns with lists, and don't keep a crew waiting" {
 
 test "releases that are slow to save hold their turns, and so don't take a crew's connections" {
   with_server(() => {
-    Winter { admin, ann } = published_winter()
+    ControlRoom { admin, bo, .. } = room_with_release()
     _ = tasks.all(
       () => with db.Pool = db.new_pool(), db.Db = test_db.of_scene() {
         db.transaction_no_retry(tx => {
@@ -332,7 +329,7 @@ test "releases that are slow to save hold their turns, and so don't take a crew'
       }),
       () => {
         wait(3s)
-        flagged = timed(() => ann.mark(7, "tracking", "good", [(3, 3)]))
+        flagged = timed(() => bo.mark(7, "tracking", "good", [(3, 3)]))
         expect flagged.reply.status() == 204 and flagged.took < 1s
       },
     )
@@ -340,10 +337,9 @@ test "releases that are slow to save hold their turns, and so don't take a crew'
 }
 
 test "a coordinator who is demoted or disabled while their list is built publishes nothing" {
-  with_slow_lists(winter => {
-    admin = winter.admin
-    cy = add_member(admin, "cy")
-    set_role(admin, cy.id, "coordinator")
+  with_slow_lists(room => {
+    admin = room.admin
+    cy = add_coordinator(admin, "cy")
     is_demoted = each(true, false)
     (reply, _) = tasks.all(
       () => publish(cy.client.with_timeout(2m), "slow", ["calo"], 1, 800),

@@ -2,7 +2,8 @@ import error
 import server/db
 import server/scenarios { TestClient, anonymous, start }
 import server/test_db
-import ./helpers { Winter, published_winter, refusal, with_server }
+import ./helpers { refusal, with_server }
+import ./rooms { ControlRoom, room_with_release }
 
 with scenarios
 
@@ -17,7 +18,7 @@ fn as_cited(reader: TestClient) -> List<Text> {
 
 test "a release has the list that /good-runs gave, in both formats" {
   with_server(() => {
-    reader = published_winter().ann.client
+    reader = room_with_release().bo.client
     query = "subsystems=tracking,calo&first_run=6&last_run=8"
     expect as_cited(reader)[1..]
       == [reader.get("/good-runs?{query}").body, reader.get("/good-runs.csv?{query}").body]
@@ -31,23 +32,23 @@ test "a release has the list that /good-runs gave, in both formats" {
 
 test "a release stays as it was when its runs are revised and its publisher is removed" {
   with_server(() => {
-    Winter { admin, ann } = published_winter()
-    cited = as_cited(ann.client)
+    ControlRoom { admin, bo, .. } = room_with_release()
+    cited = as_cited(bo.client)
 
-    expect ann.mark(7, "tracking", "good", [(3, 3)]).status() == 204
-    expect ann.mark(7, "tracking", "bad", [(1, 1)]).status() == 204
+    expect bo.mark(7, "tracking", "good", [(3, 3)]).status() == 204
+    expect bo.mark(7, "tracking", "bad", [(1, 1)]).status() == 204
     expect admin.put("/runs/8", `{"blocks":[2,3.5]}`).status() == 204
-    expect as_cited(ann.client) == cited
+    expect as_cited(bo.client) == cited
 
     start(["REMOVE_ADMINS={admin.get("/accounts").text_at("items.0.id")}"])
     expect admin.get("/releases").status() == 401
-    expect as_cited(ann.client) == cited
+    expect as_cited(bo.client) == cited
   })
 }
 
 test "no route or other program changes or deletes a release" {
   with_server(() => {
-    admin = published_winter().admin
+    admin = room_with_release().admin
     cited = as_cited(admin)
     for method in ["PUT", "PATCH", "POST", "DELETE"] {
       expect admin.call(method, "/releases/winter-v1", "").status() == 405
@@ -69,7 +70,7 @@ test "no route or other program changes or deletes a release" {
 
 test "a release's list and changes need a sign-in and a known name, and take no query" {
   with_server(() => {
-    admin = published_winter().admin
+    admin = room_with_release().admin
     for part in ["good-runs", "good-runs.csv", "changes"] {
       expect anonymous().get("/releases/winter-v1/{part}").status() == 401
       expect admin.get("/releases/spring/{part}").status() == 404

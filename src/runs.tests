@@ -1,9 +1,7 @@
 import tasks
 import server/scenarios { TestClient, start }
-import ./helpers {
-  Spring, add_member, left_to_mark, publish, refusal, signed_in, stretches, too_long_spring,
-  with_server,
-}
+import ./helpers { add_member, publish, refusal, signed_in, stretches, with_server }
+import ./rooms { ControlRoom, left_to_mark, room_with_overlong_run }
 
 with scenarios
 
@@ -29,7 +27,7 @@ test "a run can grow, shrink and be corrected" {
 test "only a coordinator records a run, and only with exact luminosities in range" {
   with_server(() => {
     admin = signed_in("admin")
-    expect add_member(admin, "ann").client.put("/runs/7", `{"blocks":[1]}`).status() == 403
+    expect add_member(admin, "bo").client.put("/runs/7", `{"blocks":[1]}`).status() == 403
     expect admin.put("/runs/0", `{"blocks":[1]}`).status() == 404
     for blocks in ["", "-1", "0.0000001", "1000000.000001", "null", "1" + ",1".repeat(10_000)] {
       expect admin.put("/runs/7", "\{\"blocks\":[{blocks}]}").status() == 400
@@ -57,7 +55,7 @@ fn shown(reader: TestClient) -> List<Text> {
 
 test "a run that's shortened to its real blocks can be published, and can grow again" {
   with_server(() => {
-    Spring { admin, ann } = too_long_spring()
+    ControlRoom { admin, bo, .. } = room_with_overlong_run()
     expect open_flags(admin) == left_to_mark(4, 5)
     expect refusal(publish(admin, "spring", first_run: 7, last_run: 7)) == "409 not_ready"
 
@@ -77,13 +75,13 @@ test "a run that's shortened to its real blocks can be published, and can grow a
     expect admin.get("/releases/spring/good-runs.csv").body.lines()[1..]
       == ["7,1,1,1.500000", "7,3,3,1.200000"]
 
-    expect refusal(ann.mark(7, "tracking", "bad", [(3, 4)])) == "400 bad_interval"
+    expect refusal(bo.mark(7, "tracking", "bad", [(3, 4)])) == "400 bad_interval"
     expect admin.get("/runs/7/flags/tracking").json_at("good") == stretches([(1, 3)])
 
     expect admin.put("/runs/7", `{"blocks":[1.5,1.25,1.2,0.5]}`).status() == 204
     for subsystem in ["tracking", "calo"] {
       expect admin.get("/runs/7/flags/{subsystem}").json_at("unmarked") == stretches([(4, 4)])
-      expect ann.mark(7, subsystem, "good", [(4, 4)]).status() == 204
+      expect bo.mark(7, subsystem, "good", [(4, 4)]).status() == 204
     }
 
     expect admin.get("/releases/spring/changes").body
@@ -94,7 +92,7 @@ test "a run that's shortened to its real blocks can be published, and can grow a
 
 test "one recording shortens a run and corrects it, and that outlasts a restart" {
   with_server(() => {
-    admin = too_long_spring().admin
+    admin = room_with_overlong_run().admin
     expect admin.put("/runs/7", `{"blocks":[1.5,1.25,2,1]}`).status() == 204
     for restarts in [false, true] {
       if restarts { start([]) }
@@ -107,26 +105,26 @@ test "one recording shortens a run and corrects it, and that outlasts a restart"
 
 test "a crew can sign the flags that it saw before the run was shortened" {
   with_server(() => {
-    Spring { admin, ann } = too_long_spring()
-    _ = ann.mark(7, "tracking", "bad", [(1, 1)])
-    expect ann.client.get("/runs/7/flags/tracking").int_at("revision") == 2
+    ControlRoom { admin, bo, .. } = room_with_overlong_run()
+    _ = bo.mark(7, "tracking", "bad", [(1, 1)])
+    expect bo.client.get("/runs/7/flags/tracking").int_at("revision") == 2
 
     expect admin.put("/runs/7", real_blocks).status() == 204
     first_is_bad = `{"good":[],"bad":[{"first":1,"last":1}]}`
-    sheet = ann.client.get("/runs/7/flags/tracking")
+    sheet = bo.client.get("/runs/7/flags/tracking")
     expect sheet.json_at("bad") == stretches([(1, 1)]) and sheet.json_at("unsigned") == first_is_bad
     expect admin.get("/good-runs.csv?{study}").body.lines()[1..] == ["7,3,3,1.200000"]
 
-    signed = ann.sign_off(7, "tracking", 2)
+    signed = bo.sign_off(7, "tracking", 2)
     expect signed.status() == 201 and signed.json_at("flags") == first_is_bad
   })
 }
 
 test "only a coordinator shortens a run, and to no less than one block" {
   with_server(() => {
-    Spring { admin, ann } = too_long_spring()
+    ControlRoom { admin, bo, .. } = room_with_overlong_run()
     expect admin.put("/runs/8", `{"blocks":[1` + ",1".repeat(9_999) + "]}").status() == 204
-    expect ann.client.put("/runs/8", `{"blocks":[2]}`).status() == 403
+    expect bo.client.put("/runs/8", `{"blocks":[2]}`).status() == 403
     expect admin.put("/runs/8", `{"blocks":[]}`).status() == 400
     expect admin.get("/runs/8").int_at("blocks.size") == 10_000
 
@@ -141,10 +139,10 @@ test "only a coordinator shortens a run, and to no less than one block" {
 
 test "a block that any crew has flagged isn't dropped, signed or not, and nothing is corrected" {
   with_server(() => {
-    Spring { admin, ann } = too_long_spring()
+    ControlRoom { admin, bo, .. } = room_with_overlong_run()
     subsystem = each("tracking", "calo")
-    expect ann.mark(7, subsystem, each("good", "bad"), [(4, 4)]).status() == 204
-    if each(false, true) { ann.sign_latest(7, subsystem) }
+    expect bo.mark(7, subsystem, each("good", "bad"), [(4, 4)]).status() == 204
+    if each(false, true) { bo.sign_latest(7, subsystem) }
     before = shown(admin)
 
     for body in [`{"blocks":[9]}`, `{"blocks":[9,9,9]}`] {
@@ -160,12 +158,12 @@ test "a block that any crew has flagged isn't dropped, signed or not, and nothin
 test "of a shortening and a flag for a block that it drops, just one is saved" {
   set_time_limit(5m)
   with_server(() => {
-    Spring { admin, ann } = too_long_spring()
+    ControlRoom { admin, bo, .. } = room_with_overlong_run()
     (shortened, flagged) = simulate(
       only: [],
       () => tasks.all(
         () => admin.put("/runs/7", real_blocks).status(),
-        () => ann.mark(7, "tracking", "good", [(4, 4)]).status(),
+        () => bo.mark(7, "tracking", "good", [(4, 4)]).status(),
       ),
     )
 
@@ -179,7 +177,7 @@ test "of a shortening and a flag for a block that it drops, just one is saved" {
 test "whatever fails, a retry of a shortening doesn't undo a later recording" {
   set_time_limit(5m)
   with_server(() => {
-    admin = too_long_spring().admin
+    admin = room_with_overlong_run().admin
     before = shown(admin)
     retrying = admin.with_header("idempotency-key", "k")
     _ = simulate(() => retrying.put("/runs/7", real_blocks))
