@@ -1,16 +1,15 @@
 import json
 import net
 import tasks
-import server/db
 import server/scenarios {
   Reply, TestClient, as_user, checkpoint, kill, main_host, run_command, start, start_command,
   becomes_true, anonymous,
 }
-import server/test_db
 import ./helpers {
   Person, add_coordinator, add_shifter, add_subsystem, set_role, signed_in, try_invite, try_join,
   try_login, try_set_role, with_server,
 }
+import ./other_program
 
 with scenarios
 
@@ -30,9 +29,7 @@ fn with_lab(scene: fn(Lab)) {
     expect eve.mark(7, "tracking", "good", [(1, 2)]).status() == 204
     expect eve.sign_off(7, "tracking", 1).status() == 201
     spare = try_invite(eve.client, "spare")
-    with db.Pool = db.new_pool(), db.Db = test_db.of_scene() {
-      expect db.execute("update st_member set role = 2 where name = 'spare'") == 1
-    }
+    expect other_program.execute("update st_member set role = 2 where name = 'spare'") == 1
 
     scene(Lab {
       admin: Person { id: login.text_at("id"), client: admin },

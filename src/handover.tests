@@ -2,8 +2,8 @@ import error
 import json
 import tasks
 import server/scenarios
-import server/test_db
 import ./helpers { Person, refusal, stretches, with_server }
+import ./other_program
 import ./rooms { ControlRoom, control_room }
 
 with scenarios
@@ -90,13 +90,11 @@ test "the database refuses to change, delete or truncate a sign-off, whoever ask
     ControlRoom { admin, ann, .. } = control_room()
     _ = ann.mark(7, "tracking", "good", [(1, 8)])
     signed = ann.sign_off(7, "tracking", 1)
-    with db.Pool = db.new_pool(), db.Db = test_db.of_scene() {
-      expect db.execute("update sign_off set signer_name = 'bo' where id = 0") == 0
-      expect db.execute("update sign_off set signer_name = 'bo'") fails error.Error { .. }
-      expect db.execute("delete from sign_off") fails error.Error { .. }
-      expect db.execute("truncate sign_off") fails error.Error { .. }
-      expect db.execute("truncate run cascade") fails error.Error { .. }
-    }
+    expect other_program.execute("update sign_off set signer_name = 'bo' where id = 0") == 0
+    expect other_program.is_refused("update sign_off set signer_name = 'bo'")
+    expect other_program.is_refused("delete from sign_off")
+    expect other_program.is_refused("truncate sign_off")
+    expect other_program.is_refused("truncate run cascade")
 
     expect admin.get("/runs/7/sign-offs").json_at("items.0") == signed.body
   })
@@ -113,17 +111,15 @@ data ByHand {
 }
 
 fn ByHand.save(self) {
-  with db.Pool = db.new_pool(), db.Db = test_db.of_scene() {
-    db.transaction(tx => {
-      tx.execute("update flag_sheet set signed = {@signed} where subsystem = 'calo'")
-      tx.execute("""
-        insert into sign_off
-          (run_number, subsystem, revision, marks, signer_id, signer_name, signed_at)
-        values (7, 'calo', {@revision}, {@marks}, {@signer_id}, {@signer_name},
-          {@signed_at}::text::timestamptz)
-        """)
-    })
-  }
+  other_program.transaction([
+    "update flag_sheet set signed = {@signed} where subsystem = 'calo'",
+    """
+      insert into sign_off
+        (run_number, subsystem, revision, marks, signer_id, signer_name, signed_at)
+      values (7, 'calo', {@revision}, {@marks}, {@signer_id}, {@signer_name},
+        {@signed_at}::text::timestamptz)
+      """,
+  ])
 }
 
 test "the database takes a sign-off only from that crew, and keeps it when the signer leaves" {
@@ -222,9 +218,7 @@ test "the database takes a sign-off exactly when it reads back as the flags that
     for i, attempt in imports {
       revision = i + 2
       marks = attempt.is_good[..].map(is_good => if is_good { "g" } else { "b" }).join("")
-      with db.Pool = db.new_pool(), db.Db = test_db.of_scene() {
-        _ = db.execute("update flag_sheet set marks = {marks}, revision = {revision}")
-      }
+      _ = other_program.execute("update flag_sheet set marks = {marks}, revision = {revision}")
 
       var right = "", record = ""
       for at in 0..2 {
@@ -280,18 +274,14 @@ test "the database lets no flag become signed or unsigned without a record or a 
     _ = bo.mark(7, "calo", "good", [(1, 2)])
     _ = bo.sign_off(7, "calo", 1)
     _ = bo.mark(7, "calo", "bad", [(2, 2)])
-    with db.Pool = db.new_pool(), db.Db = test_db.of_scene() {
-      expect db.execute("update flag_sheet set signed = marks") fails error.Error { .. }
-      expect db.execute("update flag_sheet set signed = ''") fails error.Error { .. }
-      expect db.execute("update flag_sheet set marks = 'bb'") fails error.Error { .. }
-      expect db.execute("update flag_sheet set revision = 1") fails error.Error { .. }
-      expect db.execute(
-        "insert into flag_sheet values (7, 'muon', 1, 'g', 'g')"
-      ) fails error.Error { .. }
+    expect other_program.is_refused("update flag_sheet set signed = marks")
+    expect other_program.is_refused("update flag_sheet set signed = ''")
+    expect other_program.is_refused("update flag_sheet set marks = 'bb'")
+    expect other_program.is_refused("update flag_sheet set revision = 1")
+    expect other_program.is_refused("insert into flag_sheet values (7, 'muon', 1, 'g', 'g')")
 
-      expect db.execute("update flag_sheet set marks = 'bb', revision = 3") == 1
-      expect db.execute("insert into flag_sheet values (7, 'muon', 1, 'g', '')") == 1
-    }
+    expect other_program.execute("update flag_sheet set marks = 'bb', revision = 3") == 1
+    expect other_program.execute("insert into flag_sheet values (7, 'muon', 1, 'g', '')") == 1
   })
 }
 
@@ -299,12 +289,10 @@ test "an import that replaces a sheet can't have someone sign for flags that the
   with_server(() => {
     bo = control_room().bo
     _ = bo.mark(7, "calo", "bad", [(1, 2)])
-    with db.Pool = db.new_pool(), db.Db = test_db.of_scene() {
-      expect db.transaction(tx => {
-        tx.execute("delete from flag_sheet")
-        tx.execute("insert into flag_sheet values (7, 'calo', 1, 'gg', '')")
-      }) fails error.Error { .. }
-    }
+    expect other_program.transaction([
+      "delete from flag_sheet",
+      "insert into flag_sheet values (7, 'calo', 1, 'gg', '')",
+    ]) fails error.Error { .. }
 
     expect bo.sign_off(7, "calo", 1).json_at("flags.bad") == stretches([(1, 2)])
   })
@@ -313,13 +301,8 @@ test "an import that replaces a sheet can't have someone sign for flags that the
 test "an import's first flags can't be signed by someone who saw none" {
   with_server(() => {
     ControlRoom { admin, bo, .. } = control_room()
-    with db.Pool = db.new_pool(), db.Db = test_db.of_scene() {
-      expect db.execute("insert into flag_sheet values (7, 'calo', 0, 'ggg')") fails error.Error {
-        ..,
-      }
-
-      expect db.execute("insert into flag_sheet values (7, 'calo', 1, 'ggg')") == 1
-    }
+    expect other_program.is_refused("insert into flag_sheet values (7, 'calo', 0, 'ggg')")
+    expect other_program.execute("insert into flag_sheet values (7, 'calo', 1, 'ggg')") == 1
 
     expect refusal(bo.sign_off(7, "calo", 0)) == "409 revised"
     expect bo.client.patch("/runs/7/flags", `{"flags":{"tracking":{}}}`).status() == 204
@@ -330,17 +313,17 @@ test "an import's first flags can't be signed by someone who saw none" {
 // What another program might do to calo's sheet in run 7.
 type SheetWrite = overwrite | raise_revision | delete | truncate | move_to_run | move_to_subsystem
 
-fn SheetWrite.send(self, edit tx: db.Tx) {
+fn SheetWrite.statement(self) -> sql.Statement {
   match self {
-    :overwrite => tx.execute("""
+    :overwrite => """
       insert into flag_sheet values (7, 'calo', 1, 'gg', '')
       on conflict (run_number, subsystem) do update set marks = excluded.marks
-      """)
-    :raise_revision => tx.execute("update flag_sheet set revision = revision + 1")
-    :delete => tx.execute("delete from flag_sheet")
-    :truncate => tx.execute("truncate flag_sheet cascade")
-    :move_to_run => tx.execute("update flag_sheet set run_number = 8")
-    :move_to_subsystem => tx.execute("update flag_sheet set subsystem = 'muon'")
+      """
+    :raise_revision => "update flag_sheet set revision = revision + 1"
+    :delete => "delete from flag_sheet"
+    :truncate => "truncate flag_sheet cascade"
+    :move_to_run => "update flag_sheet set run_number = 8"
+    :move_to_subsystem => "update flag_sheet set subsystem = 'muon'"
   }
 }
 
@@ -353,11 +336,7 @@ test "whatever another program writes, a revision stands for the same flags" (
     _ = admin.put("/runs/8", `{"blocks":[1,1]}`)
     _ = bo.mark(7, "calo", "bad", [(1, 2)])
     seen = admin.get("/runs/7/flags/calo")
-    with db.Pool = db.new_pool(), db.Db = test_db.of_scene() {
-      db.transaction(tx => {
-        for write in writes { write.send(edit tx) }
-      }) catch _ {}
-    }
+    other_program.transaction(writes.map(write => write.statement())) catch _ {}
 
     shown = admin.get("/runs/7/flags/calo")
     expect shown.body == seen.body or shown.int_at("revision") > seen.int_at("revision")
@@ -375,12 +354,12 @@ table Stored | marks: Str | has_flags: Bool {
 
 data Upsert { revision: SmallRevision, stored: Stored }
 
-fn Upsert.send(self, edit tx: db.Tx, run: Int) {
-  tx.execute("""
+fn Upsert.statement(self, run: Int) -> sql.Statement {
+  """
     insert into flag_sheet values ({run}, 'calo', {@revision}, {@stored.marks})
     on conflict (run_number, subsystem)
     do update set revision = excluded.revision, marks = excluded.marks
-    """)
+    """
 }
 
 // Each run starts with no flags, and gets two writes, in one transaction or in one each.
@@ -394,11 +373,7 @@ test "whatever another program writes, first flags raise the revision" (
       run = 10 + i
       expect admin.put("/runs/{run}", `{"blocks":[1,1]}`).status() == 204
       for together in writes[..].chunks(if are_together { 2 } else { 1 }) {
-        with db.Pool = db.new_pool(), db.Db = test_db.of_scene() {
-          db.transaction(tx => {
-            for write in together { write.send(edit tx, run) }
-          }) catch _ {}
-        }
+        other_program.transaction(together.map(write => write.statement(run))) catch _ {}
 
         shown = admin.get("/runs/{run}/flags/calo")
         has_flags = shown.json_at("unmarked") != stretches([(1, 2)])

@@ -1,8 +1,7 @@
 import tasks
-import server/db
 import server/scenarios { anonymous, set_peer, wait }
-import server/test_db
 import ./helpers { Timed, add_member, timed, with_server }
+import ./other_program
 import ./rooms { ControlRoom, control_room }
 
 with scenarios
@@ -178,9 +177,9 @@ test "many jobs that ask at once all get their list" {
 fn with_slow_lists(delay: Duration = 350ms, scene: fn(ControlRoom)) {
   with_server(() => {
     room = control_room()
-    with db.Pool = db.new_pool(), db.Db = test_db.of_scene() {
-      _ = db.execute("insert into run select number, '[1,2]' from generate_series(8, 800) number")
-    }
+    _ = other_program.execute(
+      "insert into run select number, '[1,2]' from generate_series(8, 800) number"
+    )
 
     for number in [7, 800] { _ = room.ann.mark(number, "tracking", "good", [(1, 1)]) }
     set_peer("sql", :slow(delay))

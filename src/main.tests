@@ -3,7 +3,6 @@
 import json
 import tasks
 import server/access_test { Customer }
-import server/db
 import server/scenarios { anonymous, becomes_true, set_peer, silence_connections, wait }
 import server/test_db
 import ./helpers { add_member, add_shifter, add_subsystem, publish, signed_in, with_server }
@@ -119,11 +118,9 @@ test "whatever fails, a revision is saved whole or not at all, and a retry doesn
     reply = simulate(() => retrying.patch("/runs/7/flags", body))
 
     // The revision may still be running if its client was cut off, so read both sheets at once.
-    with db.Pool = db.new_pool(), db.Db = test_db.of_scene() {
-      saved = db.all<Int>("select revision from flag_sheet")
-      expect saved is [] | [1, 1]
-      if reply.end is :status(204) { expect saved == [1, 1] }
-    }
+    saved = test_db.rows("select revision from flag_sheet").map(row => row[0]?.to_int())
+    expect saved.is_empty() or saved == [1, 1]
+    if reply.end is :status(204) { expect saved == [1, 1] }
 
     expect retrying.patch("/runs/7/flags", body).status() == 204
     expect ann.mark(7, "tracking", "bad", [(8, 8)]).status() == 204

@@ -1,10 +1,9 @@
 // The whole server against a slow, plain model of the spec, which shares no code with it.
 
 import json { Json }
-import server/db
 import server/scenarios { Reply, TestClient }
-import server/test_db
 import ./helpers { Person, publish, refusal, with_server }
+import ./other_program
 import ./rooms { ControlRoom, control_room }
 
 with scenarios
@@ -365,10 +364,10 @@ test "lists, flags and sign-offs agree with a plain model" (
     room = control_room()
 
     // Runs 7 to 51 start with one block, so that the opening steps can record theirs.
-    with db.Pool = db.new_pool(), db.Db = test_db.of_scene() {
-      _ = db.execute("update run set delivered = '[0]'")
-      _ = db.execute("insert into run select number, '[0]' from generate_series(8, 51) number")
-    }
+    _ = other_program.execute("update run set delivered = '[0]'")
+    _ = other_program.execute(
+      "insert into run select number, '[0]' from generate_series(8, 51) number"
+    )
 
     var model = Model.new()
     model.play(room, opening_steps() + steps[..])
@@ -545,9 +544,7 @@ test "releases and their changes agree with a plain model" (
   set_time_limit(5m)
   with_server(() => {
     room = control_room()
-    with db.Pool = db.new_pool(), db.Db = test_db.of_scene() {
-      _ = db.execute("update run set delivered = '[0]'")
-    }
+    _ = other_program.execute("update run set delivered = '[0]'")
 
     var model = Model.new(), published = List<Published>()
     model.play(room, finishing_steps(findings))

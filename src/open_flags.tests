@@ -1,8 +1,7 @@
 import tasks
-import server/db
 import server/scenarios { Reply, anonymous, set_peer, wait }
-import server/test_db
 import ./helpers { add_member, refusal, stretches, timed, with_server }
+import ./other_program
 import ./rooms { ControlRoom, left_to_mark, room_with_open_flags, room_with_overlong_run }
 
 with scenarios
@@ -54,9 +53,7 @@ test "a dropped block isn't open, even if another program had stored it as unmar
   with_server(() => {
     ControlRoom { admin, bo, .. } = room_with_open_flags()
     expect admin.put("/runs/10", `{"blocks":[2,3]}`).status() == 204
-    with db.Pool = db.new_pool(), db.Db = test_db.of_scene() {
-      _ = db.execute("insert into flag_sheet values (10, 'calo', 1, 'g-', '')")
-    }
+    _ = other_program.execute("insert into flag_sheet values (10, 'calo', 1, 'g-', '')")
 
     bo.sign_latest(10, "calo")
     expect admin.put("/runs/10", `{"blocks":[2]}`).status() == 204
@@ -115,9 +112,7 @@ test "the pages have each open item once, and none looks through the runs before
     var page = admin.get(path), found = places(page)
     while page.contains(`"next":"`) {
       reached = page.int_at("items.{limit - 1}.run")
-      with db.Pool = db.new_pool(), db.Db = test_db.of_scene() {
-        _ = db.execute("update run set delivered = 'spoiled' where number < {reached}")
-      }
+      _ = other_program.execute("update run set delivered = 'spoiled' where number < {reached}")
 
       page = admin.get("{path}&after={page.text_at("next")}")
       expect page.status() == 200
@@ -135,9 +130,9 @@ const run_7 = "/open-flags?subsystems=tracking,calo&first_run=7&last_run=7"
 test "open flags wait up to 30 s for one of the lists' four turns, and a crew doesn't" {
   with_server(() => {
     ControlRoom { admin, bo, .. } = room_with_overlong_run()
-    with db.Pool = db.new_pool(), db.Db = test_db.of_scene() {
-      _ = db.execute("insert into run select number, '[1]' from generate_series(8, 800) number")
-    }
+    _ = other_program.execute(
+      "insert into run select number, '[1]' from generate_series(8, 800) number"
+    )
 
     set_peer("sql", :slow(350ms))  // A list now takes about 40 s.
     analyst = admin.with_timeout(2m)
@@ -175,15 +170,7 @@ test "open flags hold their turns, leave a crew its connections, and are stopped
     ControlRoom { admin, bo, .. } = room_with_overlong_run()
     analyst = admin.with_timeout(2m)
     (_, replies, _) = tasks.all(
-      () => with db.Pool = db.new_pool(), db.Db = test_db.of_scene() {
-        db.transaction_no_retry(tx => {
-          tx.execute("lock table subsystem")
-          for _ in 0..70 {
-            wait(1s)
-            _ = tx.one<Int>("select 1")  // An idle transaction would be ended.
-          }
-        })
-      },
+      () => other_program.hold_lock("lock table subsystem", 70s),
       () => tasks.map_index(60, _ => {
         wait(1s)
         timed(() => analyst.get(run_7))

@@ -1,8 +1,7 @@
 import tasks
-import server/db
 import server/scenarios { TestClient, anonymous, move_clock, set_peer, wait }
-import server/test_db
 import ./helpers { add_coordinator, publish, refusal, release_names, set_role, timed, with_server }
+import ./other_program
 import ./rooms { ControlRoom, room_with_open_flags, room_with_release }
 
 with scenarios
@@ -212,17 +211,17 @@ test "whatever fails, a retry leaves one whole release" {
 fn with_slow_lists(delay: Duration = 350ms, scene: fn(ControlRoom)) {
   with_server(() => {
     ControlRoom { admin, ann, bo } = room_with_release()
-    with db.Pool = db.new_pool(), db.Db = test_db.of_scene() {
-      _ = db.execute("insert into run select number, '[1]' from generate_series(10, 800) number")
-      db.transaction(tx => {
-        tx.execute("insert into flag_sheet select number, 'calo', 1, 'b' from run where number > 8")
-        tx.execute("update flag_sheet set signed = marks where run_number > 8")
-        tx.execute("""
-          insert into sign_off (run_number, subsystem, revision, marks, signer_id, signer_name)
-          select number, 'calo', 1, 'b', {bo.id}, 'bo' from run where number > 8
-          """)
-      })
-    }
+    _ = other_program.execute(
+      "insert into run select number, '[1]' from generate_series(10, 800) number"
+    )
+    other_program.transaction([
+      "insert into flag_sheet select number, 'calo', 1, 'b' from run where number > 8",
+      "update flag_sheet set signed = marks where run_number > 8",
+      """
+        insert into sign_off (run_number, subsystem, revision, marks, signer_id, signer_name)
+        select number, 'calo', 1, 'b', {bo.id}, 'bo' from run where number > 8
+        """,
+    ])
 
     expect publish_long(admin.with_header("idempotency-key", "long"), "long") == "201"
     set_peer("sql", :slow(delay))
@@ -313,15 +312,7 @@ test "releases that are slow to save hold their turns, and so don't take a crew'
   with_server(() => {
     ControlRoom { admin, bo, .. } = room_with_release()
     _ = tasks.all(
-      () => with db.Pool = db.new_pool(), db.Db = test_db.of_scene() {
-        db.transaction_no_retry(tx => {
-          tx.execute("lock table release in share mode")
-          for _ in 0..8 {
-            wait(1s)
-            _ = tx.one<Int>("select 1")  // An idle transaction would be ended.
-          }
-        })
-      },
+      () => other_program.hold_lock("lock table release in share mode", 8s),
       () => tasks.map_index(20, i => {
         wait(1s)
         published = timed(() => publish(admin, "rush-{i}", ["calo"]))

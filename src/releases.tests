@@ -1,8 +1,6 @@
-import error
-import server/db
 import server/scenarios { TestClient, anonymous, start }
-import server/test_db
 import ./helpers { refusal, with_server }
+import ./other_program
 import ./rooms { ControlRoom, room_with_release }
 
 with scenarios
@@ -54,15 +52,13 @@ test "no route or other program changes or deletes a release" {
       expect admin.call(method, "/releases/winter-v1", "").status() == 405
     }
 
-    with db.Pool = db.new_pool(), db.Db = test_db.of_scene() {
-      expect db.execute("update release set luminosity = 9") fails error.Error { .. }
-      expect db.execute("delete from release") fails error.Error { .. }
-      expect db.execute("truncate release") fails error.Error { .. }
-      expect db.execute("""
-        insert into release select * from release on conflict (id) do update set runs = ''
-        """) fails error.Error { .. }
-      expect db.execute("update st_member set name = 'other' where name = 'admin'") == 1
-    }
+    expect other_program.is_refused("update release set luminosity = 9")
+    expect other_program.is_refused("delete from release")
+    expect other_program.is_refused("truncate release")
+    expect other_program.is_refused("""
+      insert into release select * from release on conflict (id) do update set runs = ''
+      """)
+    expect other_program.execute("update st_member set name = 'other' where name = 'admin'") == 1
 
     expect as_cited(admin) == cited
   })
