@@ -1,8 +1,7 @@
 import tasks
 import server/scenarios { anonymous, set_peer, wait }
 import ./helpers { Timed, add_member, timed, with_server }
-import ./other_program
-import ./rooms { ControlRoom, control_room }
+import ./rooms { ControlRoom, add_runs_to_800, control_room, with_slow_lists }
 
 with scenarios
 
@@ -173,29 +172,23 @@ test "many jobs that ask at once all get their list" {
 
 // ## Lists that take a while
 
-// Adds runs 8 to 800, and slows the database down. By default, a list of them takes about 40 s.
-fn with_slow_lists(delay: Duration = 350ms, scene: fn(ControlRoom)) {
-  with_server(() => {
-    room = control_room()
-    _ = other_program.execute(
-      "insert into run select number, '[1,2]' from generate_series(8, 800) number"
-    )
-
-    for number in [7, 800] { _ = room.ann.mark(number, "tracking", "good", [(1, 1)]) }
-    set_peer("sql", :slow(delay))
-    scene(room)
-  })
+// Runs 7 to 800 are recorded, and tracking has marked block 1 good in the first and the last.
+fn room_with_long_list() -> ControlRoom {
+  room = control_room()
+  add_runs_to_800(8, "[1,2]")
+  for number in [7, 800] { _ = room.ann.mark(number, "tracking", "good", [(1, 1)]) }
+  room
 }
 
 // Runs 7 and 800 are in the first and the last batch, and both are changed between those reads.
 test "a list of many runs shows the flags and luminosities of one moment" {
-  with_slow_lists(room => {
-    (analyst, ann, admin) = (room.admin.with_timeout(2m), room.ann, room.admin)
+  with_slow_lists(room_with_long_list, room => {
+    ControlRoom { admin, ann, .. } = room
     began = Clock.now()
     bodies = tasks.map_index(3, i => {
       if i > 0 {
         path = if i == 1 { "/good-runs" } else { "/good-runs.csv" }
-        body = analyst.get("{path}?subsystems=tracking").body
+        body = admin.get("{path}?subsystems=tracking").body
         expect Clock.now() - began > 35s
         return body
       }
@@ -216,15 +209,15 @@ test "a list of many runs shows the flags and luminosities of one moment" {
         + part
         + "]}"
     expect bodies[2].lines()[1..] == ["7,1,1,1.000000", "800,1,1,1.000000"]
-    expect analyst.get("/good-runs.csv?subsystems=tracking").body.lines()[1..]
+    expect admin.get("/good-runs.csv?subsystems=tracking").body.lines()[1..]
       == ["800,1,2,30.000000"]
   })
 }
 
 test "a list that takes over a minute is stopped, and never cut short" {
-  with_slow_lists(delay: 700ms, room => {
+  with_slow_lists(room_with_long_list, delay: 700ms, room => {
     for path in ["/good-runs", "/good-runs.csv"] {
-      list = timed(() => room.admin.with_timeout(2m).get("{path}?subsystems=tracking"))
+      list = timed(() => room.admin.get("{path}?subsystems=tracking"))
       expect list.reply.status() == 504
       expect 60s <= list.took < 66s  // Finding who is calling takes the rest.
     }
@@ -241,14 +234,14 @@ fn rush(room: ControlRoom) -> (Timed, List<Timed>) {
     }
 
     path = if i % 2 == 0 { "/good-runs" } else { "/good-runs.csv" }
-    timed(() => room.admin.with_timeout(2m).get("{path}?subsystems=tracking"))
+    timed(() => room.admin.get("{path}?subsystems=tracking"))
   })
 
   (replies[0], copy replies[1..])
 }
 
 test "a rush for lists doesn't keep a crew waiting" {
-  with_slow_lists(room => {
+  with_slow_lists(room_with_long_list, room => {
     alone = timed(() => room.ann.mark(7, "tracking", "good", [(3, 3)]))
     (flagged, _) = rush(room)
     expect flagged.reply.status() == 204
@@ -259,7 +252,7 @@ test "a rush for lists doesn't keep a crew waiting" {
 }
 
 test "four lists are built at a time, and one that has waited 30 s gets 429" {
-  with_slow_lists(room => {
+  with_slow_lists(room_with_long_list, room => {
     (_, lists) = rush(room)
     expect lists.count(list => list.reply.status() == 200) == 4
     for refused in lists.filter(list => list.reply.status() != 200) {

@@ -2,7 +2,10 @@ import tasks
 import server/scenarios { Reply, anonymous, set_peer, wait }
 import ./helpers { add_member, refusal, stretches, timed, with_server }
 import ./other_program
-import ./rooms { ControlRoom, left_to_mark, room_with_open_flags, room_with_overlong_run }
+import ./rooms {
+  ControlRoom, add_runs_to_800, left_to_mark, room_with_open_flags, room_with_overlong_run,
+  with_slow_lists,
+}
 
 with scenarios
 
@@ -127,15 +130,15 @@ test "the pages have each open item once, and none looks through the runs before
 
 const run_7 = "/open-flags?subsystems=tracking,calo&first_run=7&last_run=7"
 
-test "open flags wait up to 30 s for one of the lists' four turns, and a crew doesn't" {
-  with_server(() => {
-    ControlRoom { admin, bo, .. } = room_with_overlong_run()
-    _ = other_program.execute(
-      "insert into run select number, '[1]' from generate_series(8, 800) number"
-    )
+fn room_with_800_runs() -> ControlRoom {
+  room = room_with_overlong_run()
+  add_runs_to_800(8, "[1]")
+  room
+}
 
-    set_peer("sql", :slow(350ms))  // A list now takes about 40 s.
-    analyst = admin.with_timeout(2m)
+test "open flags wait up to 30 s for one of the lists' four turns, and a crew doesn't" {
+  with_slow_lists(room_with_800_runs, room => {
+    (analyst, bo) = (room.admin, room.bo)
     alone = timed(() => bo.mark(8, "tracking", "good", [(1, 1)]))
     _ = tasks.all(
       () => tasks.map_index(

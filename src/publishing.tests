@@ -2,7 +2,9 @@ import tasks
 import server/scenarios { TestClient, anonymous, move_clock, set_peer, wait }
 import ./helpers { add_coordinator, publish, refusal, release_names, set_role, timed, with_server }
 import ./other_program
-import ./rooms { ControlRoom, room_with_open_flags, room_with_release }
+import ./rooms {
+  ControlRoom, add_runs_to_800, room_with_open_flags, room_with_release, with_slow_lists,
+}
 
 with scenarios
 
@@ -206,27 +208,21 @@ test "whatever fails, a retry leaves one whole release" {
 
 // ## Releases that take a while
 
-// Adds runs 10 to 800, which nobody needs to flag again, and publishes runs 1 to 800 as "long".
-// Then it slows the database down, so that by default their list takes about 40 s.
-fn with_slow_lists(delay: Duration = 350ms, scene: fn(ControlRoom)) {
-  with_server(() => {
-    ControlRoom { admin, ann, bo } = room_with_release()
-    _ = other_program.execute(
-      "insert into run select number, '[1]' from generate_series(10, 800) number"
-    )
-    other_program.transaction([
-      "insert into flag_sheet select number, 'calo', 1, 'b' from run where number > 8",
-      "update flag_sheet set signed = marks where run_number > 8",
-      """
-        insert into sign_off (run_number, subsystem, revision, marks, signer_id, signer_name)
-        select number, 'calo', 1, 'b', {bo.id}, 'bo' from run where number > 8
-        """,
-    ])
+// Calo has marked and signed runs 9 to 800 too, and its list of them all is published as "long".
+fn room_with_long_release() -> ControlRoom {
+  room = room_with_release()
+  add_runs_to_800(10, "[1]")
+  other_program.transaction([
+    "insert into flag_sheet select number, 'calo', 1, 'b' from run where number > 8",
+    "update flag_sheet set signed = marks where run_number > 8",
+    """
+      insert into sign_off (run_number, subsystem, revision, marks, signer_id, signer_name)
+      select number, 'calo', 1, 'b', {room.bo.id}, 'bo' from run where number > 8
+      """,
+  ])
 
-    expect publish_long(admin.with_header("idempotency-key", "long"), "long") == "201"
-    set_peer("sql", :slow(delay))
-    scene(ControlRoom { admin: admin.with_timeout(2m), ann, bo })
-  })
+  expect publish_long(room.admin.with_header("idempotency-key", "long"), "long") == "201"
+  room
 }
 
 fn publish_long(client: TestClient, name: Str) -> Text {
@@ -236,7 +232,7 @@ fn publish_long(client: TestClient, name: Str) -> Text {
 
 // Runs 7 and 800 are in the first and the last batch, and both are changed between those reads.
 test "a release and its changes each show one moment, while crews go on revising" {
-  with_slow_lists(room => {
+  with_slow_lists(room_with_long_release, room => {
     ControlRoom { admin, bo, .. } = room
     (published, changes, _) = tasks.all(
       () => timed(() => publish(admin, "slow", ["calo"], 1, 800)),
@@ -257,7 +253,7 @@ test "a release and its changes each show one moment, while crews go on revising
 }
 
 test "publishing and changes are stopped after a minute, and the name stays free" {
-  with_slow_lists(delay: 700ms, room => {
+  with_slow_lists(room_with_long_release, delay: 700ms, room => {
     admin = room.admin
     published = timed(() => publish(admin, "slow", ["calo"], 1, 800))
 
@@ -275,7 +271,7 @@ test "publishing and changes are stopped after a minute, and the name stays free
 }
 
 test "releases share the four turns with lists, and don't keep a crew waiting" {
-  with_slow_lists(room => {
+  with_slow_lists(room_with_long_release, room => {
     ControlRoom { admin, bo, .. } = room
     alone = timed(() => bo.mark(7, "tracking", "good", [(1, 1)]))
     paths = [
@@ -328,7 +324,7 @@ test "releases that are slow to save hold their turns, and so don't take a crew'
 }
 
 test "a coordinator who is demoted or disabled while their list is built publishes nothing" {
-  with_slow_lists(room => {
+  with_slow_lists(room_with_long_release, room => {
     admin = room.admin
     cy = add_coordinator(admin, "cy")
     is_demoted = each(true, false)

@@ -1,7 +1,9 @@
 // Where the scenes start. Each room has the same people and subsystems, and its own runs and flags.
 
-import server/scenarios { TestClient }
-import ./helpers { Person, add_shifter, add_subsystem, publish, signed_in, stretches }
+import error
+import server/scenarios { TestClient, set_peer }
+import ./helpers { Person, add_shifter, add_subsystem, publish, signed_in, stretches, with_server }
+import ./other_program
 
 // Ann is on the crew of tracking, and Bo on those of tracking and calo. Muon has no crew.
 pub data ControlRoom { admin: TestClient, ann: Person, bo: Person }
@@ -80,4 +82,27 @@ pub fn room_with_overlong_run() -> ControlRoom {
 pub fn left_to_mark(first: Int, last: Int) -> Text {
   rest = `"unmarked":` + stretches([(first, last)]) + `,"unsigned":{"good":[],"bad":[]}}`
   `[{"run":7,"subsystem":"calo",` + rest + `,{"run":7,"subsystem":"tracking",` + rest + "]"
+}
+
+// ## Lists that take a while
+
+// Records the runs from `first` to 800, each with these blocks.
+pub fn add_runs_to_800(first: Int, blocks: Str) {
+  _ = other_program.execute(
+    "insert into run select number, {blocks} from generate_series({first}::int, 800) number"
+  )
+}
+
+// Sets a room up, and then slows the database down, so that by default a list of 800 runs takes
+// about 40 s. The admin's client waits long enough for one.
+pub fn with_slow_lists(
+  set_up: fn() -> ControlRoom fails error.Error,
+  delay: Duration = 350ms,
+  scene: fn(ControlRoom),
+) {
+  with_server(() => {
+    room = set_up()
+    set_peer("sql", :slow(delay))
+    scene(ControlRoom { ..room, admin: room.admin.with_timeout(2m) })
+  })
 }
