@@ -7,12 +7,11 @@ import os
 import pathlib
 import subprocess
 import sys
-import time
 from concurrent.futures import ThreadPoolExecutor
 
 sys.dont_write_bytecode = True
 sys.path.append(str(pathlib.Path(__file__).resolve().parent.parent / "test"))
-from largest import PORTS, SUBSYSTEMS, call, server, set_up, single_blocks, timed
+from harness import PORTS, SUBSYSTEMS, call, server, set_up, time_crew_during, timed
 
 
 def sql(statements):
@@ -57,13 +56,7 @@ def check_rush_for_open_flags(ann):
     path = f"/open-flags?subsystems={','.join(SUBSYSTEMS[:15])}&last_run=2000"
     with timed("sixty calls for open flags over 2,000 runs"), ThreadPoolExecutor(60) as pool:
         rush = [pool.submit(call, "GET", path, None, ann) for _ in range(60)]
-        slowest = 0
-        while not all(request.done() for request in rush):
-            for verdict in ["bad", "good"]:
-                start = time.monotonic()
-                call("PATCH", "/runs/1/flags", {"flags": {"part-99": {verdict: single_blocks([1])}}}, ann)
-                slowest = max(slowest, time.monotonic() - start)
-    print(f"a crew's slowest revision meanwhile: {slowest:.2f} s", flush=True)
+        slowest = time_crew_during(rush, "part-99", ann)
     assert all(request.result()["items"] == [] for request in rush) and slowest < 1
 
 

@@ -1,77 +1,15 @@
 #!/usr/bin/env python3
 """Runs two copies of the built server on one database, with the largest inputs and racing crews."""
-import contextlib
 import csv
 import io
-import json
-import os
-import subprocess
-import time
-import urllib.error
-import urllib.request
+import sys
 from concurrent.futures import ThreadPoolExecutor
 from decimal import Decimal
 
+sys.dont_write_bytecode = True
+from harness import PORTS, SUBSYSTEMS, call, server, set_up, single_blocks, time_crew_during, timed
+
 BLOCKS = 10_000
-SUBSYSTEMS = [f"part-{n}" for n in range(100)]
-PORTS = [int(os.environ["PORT"]), int(os.environ["PORT"]) + 1]
-
-
-def call(method, path, body=None, token=None, expected=(200, 201, 204), port=PORTS[0]):
-    headers = {"content-type": "application/json"}
-    if token:
-        headers["authorization"] = f"Bearer {token}"
-    data = None if body is None else json.dumps(body).encode()
-    request = urllib.request.Request(f"http://127.0.0.1:{port}{path}", data, headers, method=method)
-    try:
-        reply = urllib.request.urlopen(request, timeout=90)
-    except urllib.error.HTTPError as refusal:
-        reply = refusal
-    text = reply.read().decode()
-    assert reply.status in expected, (method, path[:80], reply.status, text[:200])
-    return json.loads(text, parse_float=Decimal) if text.startswith("{") else text
-
-
-@contextlib.contextmanager
-def server(port, removed=""):
-    settings = {"PORT": str(port), "ADMIN_NAME": "admin", "ADMIN_PASSWORD": "admin's password"}
-    settings["REMOVE_ADMINS"] = removed
-    process = subprocess.Popen([os.environ["PROGRAM"]], env=os.environ | settings)
-    try:
-        for _ in range(600):
-            with contextlib.suppress(OSError):
-                call("GET", "/healthz", port=port)
-                break
-            time.sleep(0.1)
-        yield
-    finally:
-        process.terminate()
-        process.wait()
-
-
-@contextlib.contextmanager
-def timed(label):
-    start = time.monotonic()
-    yield
-    print(f"{label}: {time.monotonic() - start:.2f} s", flush=True)
-
-
-def log_in(name):
-    return call("POST", "/login", {"name": name, "password": f"{name}'s password"})["token"]
-
-
-def single_blocks(blocks):
-    return [{"first": block, "last": block} for block in blocks]
-
-
-def set_up():
-    admin = log_in("admin")
-    invitation = call("POST", "/invitations", {"name": "ann"}, admin)
-    call("POST", "/join", {"code": invitation["code"], "password": "ann's password"})
-    for name in SUBSYSTEMS:
-        call("POST", "/subsystems", {"name": name}, admin)
-        call("PUT", f"/subsystems/{name}/crew/{invitation['id']}", token=admin)
-    return admin, log_in("ann")
 
 
 def check_largest_run(admin, ann):
@@ -137,13 +75,7 @@ def check_largest_release(admin, ann):
 
     with timed("twelve at once, on both copies"), ThreadPoolExecutor(12) as pool:
         rush = [pool.submit(publish, f"rush-{n // 2}", 100, [201, 409], PORTS[n % 2]) for n in range(12)]
-        slowest = 0
-        while not all(request.done() for request in rush):
-            for verdict in ["bad", "good"]:
-                start = time.monotonic()
-                call("PATCH", "/runs/1/flags", {"flags": {"part-0": {verdict: single_blocks([1])}}}, ann)
-                slowest = max(slowest, time.monotonic() - start)
-    print(f"a crew's slowest revision meanwhile: {slowest:.2f} s")
+        time_crew_during(rush, "part-0", ann)
     assert sorted(request.result().get("name", "") for request in rush)[6:] == [f"rush-{n}" for n in range(6)]
     assert len(call("GET", "/releases", token=ann)["items"]) == 7
 

@@ -1,13 +1,11 @@
 #!/usr/bin/env python3
 """Follows 300 pages of open flags on the built server, and compares the last one's time with the first's."""
-import pathlib
 import sys
 import time
 from concurrent.futures import ThreadPoolExecutor
 
 sys.dont_write_bytecode = True
-sys.path.append(str(pathlib.Path(__file__).resolve().parent))
-from largest import PORTS, SUBSYSTEMS, call, server, set_up, timed
+from harness import PORTS, SUBSYSTEMS, call, server, set_up, timed
 
 RUNS = range(1, 2_001)
 BLOCKS = 2_000
