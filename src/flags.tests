@@ -1,6 +1,6 @@
 import tasks
 import server/scenarios { TestClient }
-import ./helpers { Person, add_coordinator, add_to_crew, publish, refusal, stretches, with_server }
+import ./helpers { add_coordinator, add_to_crew, publish, refusal, stretches, with_server }
 import ./rooms { ControlRoom, control_room }
 
 with scenarios
@@ -163,11 +163,7 @@ test "of two who revise the same flags at once, one is saved, and its retry gets
   set_time_limit(5m)
   with_server(() => {
     ControlRoom { admin, ann, bo } = room_with_signed_run()
-    crew = [ann, bo].map(person => Person {
-      id: person.id,
-      client: person.client.with_header("idempotency-key", "k"),
-    })
-
+    crew = [ann.with_key("k"), bo.with_key("k")]
     blocks = [(1, 1), (3, 3)]
     replies = simulate(
       only: [],

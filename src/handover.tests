@@ -2,7 +2,7 @@ import error
 import json
 import tasks
 import server/scenarios
-import ./helpers { Person, refusal, stretches, with_server }
+import ./helpers { refusal, stretches, with_server }
 import ./other_program
 import ./rooms { ControlRoom, control_room }
 
@@ -76,7 +76,7 @@ test "whatever fails, a retry leaves one sign-off" {
   with_server(() => {
     ControlRoom { admin, ann, .. } = control_room()
     _ = ann.mark(7, "tracking", "good", [(1, 8)])
-    retrying = Person { id: ann.id, client: ann.client.with_header("idempotency-key", "k") }
+    retrying = ann.with_key("k")
     _ = simulate(() => retrying.sign_off(7, "tracking", 1))
 
     expect retrying.sign_off(7, "tracking", 1).json_at("flags.good") == stretches([(1, 8)])

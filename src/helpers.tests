@@ -24,6 +24,11 @@ pub fn signed_in(name: Str) -> TestClient {
 
 pub data Person { id: Text, client: TestClient }
 
+// Returns the same person, whose requests now have this idempotency key.
+pub fn Person.with_key(self, key: Str) -> Person {
+  Person { id: @id, client: @client.with_header("idempotency-key", key) }
+}
+
 pub fn try_invite(admin: TestClient, name: Str) -> Reply {
   admin.post("/invitations", json.object().put("name", name).finish())
 }
