@@ -1,24 +1,20 @@
 // The routes that give analysts their good-run lists.
 
 import csv { Csv }
-import error
 import json { Json }
 import server/db { Tx }
 import server/http { SignedIn }
 import server/sheets
-import server/slots
 import server/verbs { Verbs }
 import ./batch { Batch, StoredMarks }
 import ./good_runs { GoodRun, GoodRunList }
 import ./luminosity { Luminosity }
 import ./run_store { StoredRun }
 import ./study { Scope, Study, check_field_names }
-
-// Writing out the largest list takes nearly all of the usual 250 ms, even on a fast machine.
-pub const limits = http.Options { time_limit: 60s, cpu: 2s }
+import ./turns { in_turn, list_limits }
 
 pub fn add_routes(edit router: http.Router<Text>) {
-  router.with(limits, group => {
+  router.with(list_limits, group => {
     group.read("GET /good-runs", show)
     group.read("GET /good-runs.csv", download)
   })
@@ -142,15 +138,6 @@ fn sheet_of(lines: [Line]) -> csv.Writer {
   }
 
   sheet
-}
-
-// A list holds a database connection while it's built. So only a few are built at once, or a batch
-// of analysis jobs would keep the crews waiting.
-const max_lists_at_once = 4
-
-pub fn in_turn<R>(work: fn() -> R fails error.Error) -> R {
-  slots.run_when_free("lists", () => max_lists_at_once, 30s, work)
-    else fail error.new(429, "Too many lists are being built. Try again soon.", code: "busy")
 }
 
 // Returns the subsystems that the study requires, and its list.

@@ -9,14 +9,14 @@ import server/verbs { Verbs }
 import ./access
 import ./flags
 import ./intervals { Interval }
-import ./lists
 import ./run { RunNumber, Sheet, Verdicts }
 import ./run_store
 import ./study { Scope, Study, check_field_names }
+import ./turns { in_turn, list_limits }
 
 pub fn add_routes(edit router: http.Router<Text>) {
   // A page may have to look through every run that a list would, and show as many intervals.
-  router.with(lists.limits, group => { group.read("GET /open-flags", list) })
+  router.with(list_limits, group => { group.read("GET /open-flags", list) })
 }
 
 data OpenSheet is sql.Row { run_number: Int, subsystem: Text, block_count: Size, sheet: Sheet }
@@ -76,7 +76,7 @@ fn list(
     "Open flags take only subsystems, first_run, last_run, after and limit.",
   )
 
-  page = lists.in_turn(() => db.snapshot(tx => {
+  page = in_turn(() => db.snapshot(tx => {
     scope = study.scope(edit tx)
     wanted = paging.page()
     rows = open_sheets(rest_of(edit tx, scope, wanted.after))

@@ -15,6 +15,7 @@ import ./releases { ReleaseView }
 import ./run { RunNumber }
 import ./study { Scope, scope_of }
 import ./subsystems
+import ./turns { in_turn, release_limits }
 
 data NewRelease is Json {
   name: subsystems.Name,
@@ -30,7 +31,7 @@ data Inputs { new: NewRelease }
 const route = http.plan<http.Writes, Text, Staff<Text>>("POST /releases", [], http.taken_by<Inputs>)
 
 pub fn add_routes(edit router: http.Router<Text>) {
-  router.with(releases.limits, group => group.writes(route, publish_in_turn))
+  router.with(release_limits, group => group.writes(route, publish_in_turn))
 }
 
 // The list is read in a snapshot, which can't conflict with a crew's revision as a transaction
@@ -50,7 +51,7 @@ pub fn publish_in_turn(call: Call<Staff<Text>>) -> http.Response {
 
   key = repeats.key_sent(call, asks_first: true)
   new = call.inputs<Inputs>().new
-  lists.in_turn(() => {
+  in_turn(() => {
     (scope, list) = db.snapshot(tx => list_to_publish(edit tx, new))
     draft = call.request.compute(() => Draft.of(new.name, scope, list))
     save_once(call, key, draft)

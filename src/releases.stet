@@ -14,14 +14,12 @@ import ./luminosity { Luminosity }
 import ./release_store { Release }
 import ./study { check_field_names }
 import ./subsystems { Name }
-
-// A release is in memory as text too, and its changes hold two lists and all that differs.
-pub const limits = http.Options { ..lists.limits, memory: 1 << 30 }
+import ./turns { in_turn, release_limits }
 
 pub fn add_routes(edit router: http.Router<Text>) {
   router.read("GET /releases", list)
   router.query("GET /releases/:name", show)
-  router.with(limits, group => {
+  router.with(release_limits, group => {
     group.read("GET /releases/:name/good-runs", show_list)
     group.read("GET /releases/:name/good-runs.csv", download)
     group.read("GET /releases/:name/changes", show_changes)
@@ -74,7 +72,7 @@ fn check_no_query(request: http.Request) {
 
 fn show_list(_: SignedIn<Text>, request: http.Request, name: Name) -> ListView {
   check_no_query(request)
-  lists.in_turn(() => {
+  in_turn(() => {
     loaded = db.snapshot(tx => release_store.load(edit tx, name))
     ListView.of(loaded.release.subsystems, request.compute(() => loaded.list()))
   })
@@ -97,7 +95,7 @@ fn show_changes(_: SignedIn<Text>, request: http.Request, name: Name) -> Changes
   }
 
   check_no_query(request)
-  lists.in_turn(() => {
+  in_turn(() => {
     (loaded, today) = db.snapshot(tx => {
       found = release_store.load(edit tx, name)
       built = lists.build(edit tx, found.release.scope())
