@@ -6,11 +6,10 @@ import server/db { Tx }
 import server/http { SignedIn }
 import server/sheets
 import server/verbs { Verbs }
-import ./batch { Batch, StoredMarks }
+import ./batch { build_list }
 import ./good_runs { GoodRun, GoodRunList }
 import ./luminosity { Luminosity }
-import ./run_store { StoredRun }
-import ./study { Scope, Study, check_field_names }
+import ./study { Study, check_field_names }
 import ./turns { in_turn, list_limits }
 
 pub fn add_routes(edit router: http.Router<Text>) {
@@ -145,71 +144,17 @@ fn build_in_turn(study: Study) -> (List<Text>, GoodRunList) {
   // All of a list is read in one snapshot, so it shows the database at one moment.
   claim db.snapshot.calls.size <= 1
   claim never uses db.Db except [db.snapshot, Tx.all]
-  claim before build(_, scope) { scope.is_for(study) }
+  claim before build_list(_, scope) { scope.is_for(study) }
 
   claim if succeeds {
-    any build(_, scope) returned list { result.0 == scope.subsystems and identical(result.1, list) }
+    any build_list(_, scope) returned list {
+      result.0 == scope.subsystems and identical(result.1, list)
+    }
   }
 
   in_turn(() => db.snapshot(tx => {
     scope = study.scope(edit tx)
-    list = build(edit tx, scope)
+    list = build_list(edit tx, scope)
     (scope.subsystems, list)
   }))
-}
-
-// Few enough that the largest runs can be worked out without holding up other requests.
-const runs_per_batch = 16
-
-// `tx` sees the database at one moment, so a list has all of a revision or none of it.
-pub fn build(edit tx: Tx, scope: Scope) -> GoodRunList {
-  // Each part of the list is right for a run that was read.
-  claim if succeeds {
-    every good in result.runs {
-      any read_batch returned batch { batch.gives(good, scope.subsystems) }
-    }
-  }
-
-  // Each run that was read is in the list, unless it has no good block.
-  claim if succeeds {
-    every read_batch returned batch { batch.is_in(result.runs, scope.subsystems) }
-  }
-
-  // It starts at the study's first run, and asks each time for those after the last one it got.
-  claim before read_batch(_, from, to, asked) {
-    asked == scope.subsystems
-      and to == scope.last_run
-      and if read_batch never called {
-        from == scope.first_run - 1
-      } else {
-        last read_batch returned batch and batch.runs.last()?.number == from
-      }
-  }
-
-  // It reads on until no run is left, so a list is never cut short.
-  claim if succeeds { last read_batch returned batch and batch.runs.is_empty() }
-
-  var list = GoodRunList.new(), after: Int = scope.first_run - 1
-  loop {
-    batch = read_batch(edit tx, after, scope.last_run, scope.subsystems)
-    after = batch.runs.last()?.number else return list
-    batch.add_to(edit list, scope.subsystems)
-  }
-}
-
-// Returns the next runs after the one numbered `after`, up to `last`.
-fn read_batch(edit tx: Tx, after: Int, last: Int, required: [Text]) -> Batch {
-  runs = tx.all<StoredRun>("""
-    select * from {run_store.runs()} where number > {after} and number <= {last}
-    order by number limit {runs_per_batch}
-    """)
-  if runs.is_empty() { return Batch { runs, sheets: [] } }
-
-  numbers = runs.map(stored => stored.number)
-  found = tx.all<StoredMarks>("""
-    select run_number, subsystem, marks from {run_store.sheets()}
-    where run_number = any({numbers}) and subsystem = any({required})
-    """)
-
-  Batch { runs, sheets: found }
 }

@@ -7,8 +7,8 @@ import server/db { Tx }
 import server/http { Call, Created, Staff }
 import server/repeats
 import server/verbs
+import ./batch { build_list }
 import ./good_runs { GoodRunList }
-import ./lists
 import ./open_flags
 import ./release_store { Draft }
 import ./releases { ReleaseView }
@@ -76,7 +76,7 @@ fn list_to_publish(edit tx: Tx, new: NewRelease) -> (Scope, GoodRunList) {
   }
 
   claim if succeeds {
-    any lists.build(_, scope) returned list { scope == result.0 and identical(list, result.1) }
+    any build_list(_, scope) returned list { scope == result.0 and identical(list, result.1) }
   }
 
   claim if succeeds { not result.1.runs.is_empty() }
@@ -87,7 +87,7 @@ fn list_to_publish(edit tx: Tx, new: NewRelease) -> (Scope, GoodRunList) {
     fail error.conflict("Some flags are unmarked or unsigned. See /open-flags.", code: "not_ready")
   }
 
-  list = lists.build(edit tx, scope)
+  list = build_list(edit tx, scope)
   if list.runs.is_empty() {
     fail error.conflict("That list has no block.", code: "empty_list")
   }

@@ -8,6 +8,7 @@ import server/owned
 import server/row_ids
 import server/verbs { Verbs }
 import ./access
+import ./batch { build_list }
 import ./changes { Changes }
 import ./lists { ListView }
 import ./luminosity { Luminosity }
@@ -85,7 +86,7 @@ fn download(caller: SignedIn<Text>, request: http.Request, name: Name) -> http.R
 fn show_changes(_: SignedIn<Text>, request: http.Request, name: Name) -> Changes {
   // Today's list is of one moment, and for the release's own subsystems and runs.
   claim db.snapshot.calls.size <= 1
-  claim before lists.build(_, scope) {
+  claim before build_list(_, scope) {
     any release_store.load(_, asked) returned loaded {
       asked == name
         and scope.subsystems == loaded.release.subsystems
@@ -98,7 +99,7 @@ fn show_changes(_: SignedIn<Text>, request: http.Request, name: Name) -> Changes
   in_turn(() => {
     (loaded, today) = db.snapshot(tx => {
       found = release_store.load(edit tx, name)
-      built = lists.build(edit tx, found.release.scope())
+      built = build_list(edit tx, found.release.scope())
       (found, built)
     })
 
