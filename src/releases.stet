@@ -10,7 +10,7 @@ import server/verbs { Verbs }
 import ./access
 import ./batch { build_list }
 import ./changes { Changes }
-import ./lists { ListView }
+import ./list_view { ListView }
 import ./luminosity { Luminosity }
 import ./release_store { Release }
 import ./study { check_field_names }
