@@ -6,7 +6,7 @@ import server/verbs { Verbs }
 import ./batch { build_list }
 import ./good_runs { GoodRunList }
 import ./list_view { ListView, csv_of, lines_for }
-import ./study { Study, check_field_names }
+import ./study { Study, check_study_query }
 import ./turns { in_turn, list_limits }
 
 pub fn add_routes(edit router: http.Router<Text>) {
@@ -23,12 +23,7 @@ fn find_list(request: http.Request, study: Study) -> ListView {
     }
   }
 
-  check_field_names(
-    request,
-    ["subsystems", "first_run", "last_run"],
-    "A study has only subsystems, first_run and last_run.",
-  )
-
+  check_study_query(request)
   (required, list) = build_in_turn(study)
   ListView.of(required, list)
 }

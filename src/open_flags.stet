@@ -11,7 +11,7 @@ import ./flags
 import ./intervals { Interval }
 import ./run { RunNumber, Sheet, Verdicts }
 import ./run_store
-import ./study { Scope, Study, check_field_names }
+import ./study { Scope, Study, check_open_flags_query }
 import ./turns { in_turn, list_limits }
 
 pub fn add_routes(edit router: http.Router<Text>) {
@@ -70,12 +70,7 @@ fn list(
   study: Study,
   paging: owned.Wanted<100>,
 ) -> Page<OpenFlags> {
-  check_field_names(
-    request,
-    ["subsystems", "first_run", "last_run", "after", "limit"],
-    "Open flags take only subsystems, first_run, last_run, after and limit.",
-  )
-
+  check_open_flags_query(request)
   page = in_turn(() => db.snapshot(tx => {
     scope = study.scope(edit tx)
     wanted = paging.page()

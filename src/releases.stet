@@ -13,7 +13,7 @@ import ./changes { Changes }
 import ./list_view { ListView }
 import ./luminosity { Luminosity }
 import ./release_store { Release }
-import ./study { check_field_names }
+import ./study { check_release_query }
 import ./subsystems { Name }
 import ./turns { in_turn, release_limits }
 
@@ -67,12 +67,8 @@ fn show(_: SignedIn<Text>, edit tx: Tx, name: Name) -> ReleaseView {
   view_of(error.found(release_store.find(edit tx, name)))
 }
 
-fn check_no_query(request: http.Request) {
-  check_field_names(request, [], "A release has its own subsystems and runs, and takes no query.")
-}
-
 fn show_list(_: SignedIn<Text>, request: http.Request, name: Name) -> ListView {
-  check_no_query(request)
+  check_release_query(request)
   in_turn(() => {
     loaded = db.snapshot(tx => release_store.load(edit tx, name))
     ListView.of(loaded.release.subsystems, request.compute(() => loaded.list()))
@@ -95,7 +91,7 @@ fn show_changes(_: SignedIn<Text>, request: http.Request, name: Name) -> Changes
     }
   }
 
-  check_no_query(request)
+  check_release_query(request)
   in_turn(() => {
     (loaded, today) = db.snapshot(tx => {
       found = release_store.load(edit tx, name)

@@ -1,9 +1,11 @@
 // Which subsystems and runs a request asks about.
 
 import error
+import format
 import url
 import server/db { Tx }
 import server/http
+import server/owned
 import ./run { RunNumber }
 import ./subsystems
 
@@ -11,13 +13,36 @@ import ./subsystems
 pub data Study { subsystems: Text, first_run: RunNumber? = none, last_run: RunNumber? = none }
 pub Study is http.Query { null_is_none = false }  // An empty bound is refused.
 
+// ## Unknown fields
 // The library ignores a query's unknown fields, so a misspelled one would silently widen the list.
-pub fn check_field_names(request: http.Request, known: [Str], why: error.Sentence) {
+
+const study_fields: List<Str> = format.names_of<Study, http.InQuery>()
+const page_fields: List<Str> = format.names_of<owned.Wanted<100>, http.InQuery>()
+
+pub fn check_study_query(request: http.Request) {
+  check_field_names(request, study_fields, "A study has only subsystems, first_run and last_run.")
+}
+
+pub fn check_open_flags_query(request: http.Request) {
+  check_field_names(
+    request,
+    study_fields + page_fields,
+    "Open flags take only subsystems, first_run, last_run, after and limit.",
+  )
+}
+
+pub fn check_release_query(request: http.Request) {
+  check_field_names(request, [], "A release has its own subsystems and runs, and takes no query.")
+}
+
+fn check_field_names(request: http.Request, known: [Str], why: error.Sentence) {
   (_, query) = request.target().cut('?')
   for field in url.parse_query(query else "") {
     if not known.has(field.name) { fail error.bad_request(why, code: "unknown_field") }
   }
 }
+
+// ## Scopes
 
 // A study that has been checked. Its subsystems exist, and are sorted and each there once.
 pub data Scope { subsystems: List<Text>, first_run: RunNumber, last_run: RunNumber }
