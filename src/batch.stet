@@ -16,7 +16,7 @@ data Batch { runs: List<StoredRun>, sheets: List<StoredMarks> }
 // Few enough that the largest runs can be worked out without holding up other requests.
 const runs_per_batch = 16
 
-// `tx` sees the database at one moment, so a list has all of a revision or none of it.
+// `tx` sees the database at one moment, so a list has all of a request's flags or none of them.
 pub fn build_list(edit tx: Tx, scope: Scope) -> GoodRunList {
   // Each part of the list is right for a run that was read.
   claim if succeeds {

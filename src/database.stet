@@ -111,7 +111,7 @@ pub Migrations is db.Schema {
       "new.revision > old.revision or (new.revision = old.revision and new.marks = old.marks)",
     ),
     // These two are plain triggers, which only run for a sign-off. As db_rules they'd run for every
-    // revision too, and halve the rate at which one run can be revised.
+    // change too, and halve the rate at which one run can be revised.
     db.step(
       "signed_only_by_sign_off",
       """

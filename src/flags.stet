@@ -6,7 +6,7 @@ import server/http { SignedIn }
 import server/verbs { Verbs }
 import ./access { Shifter }
 import ./intervals { Interval, covers }
-import ./run { Revision, RunNumber, Sheet, Verdicts }
+import ./run { SentBySubsystem, RunNumber, Sheet, FlagsView }
 import ./run_store
 import ./subsystems
 
@@ -22,7 +22,7 @@ pub data SheetView is Json {
   good: List<Interval>,
   bad: List<Interval>,
   unmarked: List<Interval>,
-  unsigned: Verdicts,
+  unsigned: FlagsView,
 }
 
 fn show(
@@ -43,7 +43,7 @@ fn show(
 pub fn view_of(sheet: Sheet, block_count: Size) -> SheetView {
   // A signer is shown the flags that this revision stands for, and those that they would sign.
   claim result.revision == sheet.revision
-  claim Verdicts { good: result.good, bad: result.bad }.shows(sheet.marks)
+  claim FlagsView { good: result.good, bad: result.bad }.shows(sheet.marks)
   claim result.unsigned.shows(sheet.unsigned())
   claim every block: Int {
     covers(result.unmarked, block)
@@ -56,12 +56,12 @@ pub fn view_of(sheet: Sheet, block_count: Size) -> SheetView {
     good: sheet.marks.intervals_of(:good),
     bad: sheet.marks.intervals_of(:bad),
     unmarked: intervals.merge(is_unmarked),
-    unsigned: Verdicts.of(sheet.unsigned()),
+    unsigned: FlagsView.of(sheet.unsigned()),
   }
 }
 
-data Revising is Json { flags: Revision }
+data FlagsRequest is Json { flags: SentBySubsystem }
 
-fn revise(shifter: Shifter, edit tx: Tx, number: RunNumber, revising: Revising) {
-  run_store.revise(edit tx, shifter, number, revising.flags)
+fn revise(shifter: Shifter, edit tx: Tx, number: RunNumber, request: FlagsRequest) {
+  run_store.revise(edit tx, shifter, number, request.flags)
 }

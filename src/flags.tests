@@ -5,7 +5,7 @@ import ./rooms { ControlRoom, control_room }
 
 with scenarios
 
-test "a revision changes just the blocks that it names, and bad wins within one" {
+test "a request changes just the blocks that it names, and bad wins within one" {
   with_server(() => {
     ControlRoom { ann, .. } = control_room()
     expect ann.client.get("/runs/7/flags/tracking").json_at("unmarked") == stretches([(1, 8)])
@@ -27,7 +27,7 @@ test "a revision changes just the blocks that it names, and bad wins within one"
   })
 }
 
-test "a revision is refused whole if any of it is" {
+test "a request is refused whole if any of it is" {
   with_server(() => {
     ControlRoom { ann, bo, .. } = control_room()
     opening = `{"flags":{"tracking":{"good":[{"first":1,"last":8}]},`
@@ -57,7 +57,7 @@ test "only a subsystem's crew flags it" {
   })
 }
 
-test "revisions that are made at once are all kept" {
+test "flags that are sent at once are all kept" {
   with_server(() => {
     ControlRoom { admin, ann, bo } = control_room()
     statuses = tasks.map_index(9, i => {
@@ -119,7 +119,7 @@ fn for_both(revision: Str, last: Int = 1) -> Text {
   `{"flags":{"tracking":` + tracking + `,"calo":` + calo + "}}"
 }
 
-test "one stale subsystem stops a whole revision, even if it would change no flag of its own" {
+test "one stale subsystem stops a whole request, even if it would change no flag of its own" {
   with_server(() => {
     ControlRoom { admin, ann, bo } = room_with_signed_run()
     path = "/runs/7/flags"
@@ -142,7 +142,7 @@ test "one stale subsystem stops a whole revision, even if it would change no fla
   })
 }
 
-test "a stale revision gets any other refusal first, even a later subsystem's" {
+test "a stale request gets any other refusal first, even a later subsystem's" {
   with_server(() => {
     ControlRoom { admin, ann, bo } = room_with_signed_run()
     path = "/runs/7/flags"

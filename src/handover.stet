@@ -8,7 +8,7 @@ import server/owned
 import server/row_ids
 import server/verbs { Verbs }
 import ./access { Shifter }
-import ./run { RunNumber, Sheet, Verdicts }
+import ./run { RunNumber, Sheet, FlagsView }
 import ./run_store { SignOff }
 import ./subsystems
 
@@ -19,7 +19,7 @@ pub fn add_routes(edit router: http.Router<Text>) {
 }
 
 data StoredSheet is sql.Row { run_number: Int, sheet: Sheet }
-data Unsigned is Json { run: Int, revision: Int, flags: Verdicts }
+data Unsigned is Json { run: Int, revision: Int, flags: FlagsView }
 
 // What a crew has left to sign, in every run.
 fn list_unsigned(
@@ -34,7 +34,7 @@ fn list_unsigned(
   items = page.items.map(stored => Unsigned {
     run: stored.run_number,
     revision: stored.sheet.revision,
-    flags: Verdicts.of(stored.sheet.unsigned()),
+    flags: FlagsView.of(stored.sheet.unsigned()),
   })
 
   Page { items, next: page.next }
@@ -47,7 +47,7 @@ data SignOffView is Json {
   run: Int,
   subsystem: Text,
   revision: Int,
-  flags: Verdicts,
+  flags: FlagsView,
   signed_by: Signer,
   signed_at: Moment,
 }
@@ -67,7 +67,7 @@ fn view_of(stored: SignOff) -> SignOffView {
     run: stored.run_number,
     subsystem: stored.subsystem,
     revision: stored.revision,
-    flags: Verdicts.of(stored.marks),
+    flags: FlagsView.of(stored.marks),
     signed_by: Signer { id: stored.signer_id, name: stored.signer_name },
     signed_at: stored.signed_at,
   }

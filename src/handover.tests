@@ -53,7 +53,7 @@ test "only the crew signs, only what it has seen, and only once" {
   })
 }
 
-test "when two sign as a third revises, at most one signs, and not for the revision" {
+test "when two sign as a third revises, at most one signs, and not for the new flag" {
   with_server(() => {
     ControlRoom { admin, ann, bo } = control_room()
     _ = ann.mark(7, "tracking", "good", [(1, 8)])
@@ -197,7 +197,7 @@ table When   | text: Str      | can_be_shown: Bool {
 data Import { is_good: [Bool; 2], typos: [Letter?; 2], when: When? }
 
 // Returns the flags of a sign-off that's shown, with a letter for each block.
-fn letters_of(flags: Verdicts) -> Text {
+fn letters_of(flags: FlagsView) -> Text {
   [1, 2]
     .map(block => {
       is_good = flags.good.any(stretch => stretch.first <= block <= stretch.last)
@@ -248,7 +248,7 @@ test "the database takes a sign-off exactly when it reads back as the flags that
     shown = admin.get("/runs/7/sign-offs")
     expect records == List.filled_by(
       shown.int_at("items.size"),
-      i => letters_of(json.decode<Verdicts>(shown.json_at("items.{i}.flags"))),
+      i => letters_of(json.decode<FlagsView>(shown.json_at("items.{i}.flags"))),
     )
   })
 }

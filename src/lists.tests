@@ -122,9 +122,9 @@ test "no field of a study is ignored: it narrows the list, or the study is refus
   })
 }
 
-// Each revision makes one subsystem good as it makes the other bad, so only half of one would put a
+// Each request makes one subsystem good as it makes the other bad, so only half of one would put a
 // block in the list.
-test "a list never has half of a revision" {
+test "a list never has half of a request's flags" {
   with_server(() => {
     ControlRoom { admin, bo, .. } = control_room()
     (good, bad) = (`{"good":[{"first":1,"last":8}]}`, `{"bad":[{"first":1,"last":8}]}`)

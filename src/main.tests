@@ -73,7 +73,7 @@ type Block = Int where 1 <= it <= 8
 data Step { is_calo: Bool, is_good: Bool, one_end: Block, other_end: Block, signs: Bool }
 type Steps = List<Step> where it.size <= 8
 
-test "after any revisions, a list matches a reading of each block's latest flags" (steps: Steps) {
+test "after any flagging, a list matches a reading of each block's latest flags" (steps: Steps) {
   set_time_limit(5m)
   with_server(() => {
     ControlRoom { admin, bo, .. } = control_room()
@@ -108,7 +108,7 @@ test "after any revisions, a list matches a reading of each block's latest flags
   })
 }
 
-test "whatever fails, a revision is saved whole or not at all, and a retry doesn't undo a later one" {
+test "whatever fails, flags are saved whole or not at all, and a retry doesn't undo later ones" {
   set_time_limit(5m)
   with_server(() => {
     ControlRoom { admin, ann, bo } = control_room()
@@ -117,7 +117,7 @@ test "whatever fails, a revision is saved whole or not at all, and a retry doesn
     body = `{"flags":{"tracking":` + all_good + `,"calo":` + all_good + "}}"
     reply = simulate(() => retrying.patch("/runs/7/flags", body))
 
-    // The revision may still be running if its client was cut off, so read both sheets at once.
+    // The request may still be running if its client was cut off, so read both sheets at once.
     saved = test_db.rows("select revision from flag_sheet").map(row => row[0]?.to_int())
     expect saved.is_empty() or saved == [1, 1]
     if reply.end is :status(204) { expect saved == [1, 1] }

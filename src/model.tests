@@ -532,7 +532,7 @@ fn finishing_steps(findings: [Findings; 3]) -> List<Step> {
   steps
 }
 
-// What happens after each try at publishing. It ends in a revision, since few drawn steps are one.
+// What happens after each try at publishing. It ends by revising a flag, as few drawn steps do.
 data Round { steps: [Step; 3], revised: WhichRun, verdict: Verdict }
 
 data Published { name: Text, required: List<Subsystem>, model: Model }

@@ -9,7 +9,7 @@ import server/verbs { Verbs }
 import ./access
 import ./flags
 import ./intervals { Interval }
-import ./run { RunNumber, Sheet, Verdicts }
+import ./run { RunNumber, Sheet, FlagsView }
 import ./run_store
 import ./study { Scope, Study, check_open_flags_query }
 import ./turns { in_turn, list_limits }
@@ -62,7 +62,7 @@ fn rest_of(edit tx: Tx, scope: Scope, after: Text?) -> Scope {
   Scope { ..scope, first_run: page.items.first()?.run_number else scope.last_run }
 }
 
-data OpenFlags is Json { run: Int, subsystem: Text, unmarked: List<Interval>, unsigned: Verdicts }
+data OpenFlags is Json { run: Int, subsystem: Text, unmarked: List<Interval>, unsigned: FlagsView }
 
 fn list(
   _: SignedIn<Text>,

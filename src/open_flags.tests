@@ -167,7 +167,7 @@ test "open flags wait up to 30 s for one of the lists' four turns, and a crew do
   })
 }
 
-// Another program's lock holds up open flags for 70 s, and not a crew's revision.
+// Another program's lock holds up open flags for 70 s, and not a crew's flagging.
 test "open flags hold their turns, leave a crew its connections, and are stopped after a minute" {
   with_server(() => {
     ControlRoom { admin, bo, .. } = room_with_overlong_run()

@@ -34,7 +34,7 @@ pub fn add_routes(edit router: http.Router<Text>) {
   router.with(release_limits, group => group.writes(route, publish_in_turn))
 }
 
-// The list is read in a snapshot, which can't conflict with a crew's revision as a transaction
+// The list is read in a snapshot, which can't conflict with a crew's flagging as a transaction
 // would. It's saved in the same turn, since that holds a database connection too.
 pub fn publish_in_turn(call: Call<Staff<Text>>) -> http.Response {
   // The check for open flags and all of the list are from one moment, and that list is saved.

@@ -80,39 +80,36 @@ pub fn Run.record(edit self, delivered: Delivered) {
   @blocks = Blocks { delivered: json.AsText(delivered) }
 }
 
-// ## Revising flags
+// ## Showing flags
 
-// Flags as they're shown.
-pub data Verdicts is Json { good: List<Interval> = [], bad: List<Interval> = [] }
+pub data FlagsView is Json { good: List<Interval> = [], bad: List<Interval> = [] }
 
 // `good` and `bad` have just the blocks with those marks.
-pub spec fn Verdicts.shows(self, marks: Marks) -> Bool {
+pub spec fn FlagsView.shows(self, marks: Marks) -> Bool {
   every block: Int {
     covers(@good, block) == (marks.at(block) == :good)
       and covers(@bad, block) == (marks.at(block) == :bad)
   }
 }
 
-pub fn Verdicts.of(marks: Marks) -> Verdicts {
+pub fn FlagsView.of(marks: Marks) -> FlagsView {
   claim result.shows(marks)
 
-  Verdicts { good: marks.intervals_of(:good), bad: marks.intervals_of(:bad) }
+  FlagsView { good: marks.intervals_of(:good), bad: marks.intervals_of(:bad) }
 }
 
-// What a crew says of its subsystem. A block that's in both lists is bad. `seen` is the revision
-// that they looked at, if they give it.
-pub data Flagging { seen: Int? = none, good: List<Interval> = [], bad: List<Interval> = [] }
+// ## Revising flags
+
+// Flags as a crew sends them for its subsystem. A block that's in both lists is bad. `revision` is
+// the one that the sheet had when they looked at it, if they give it.
+pub data SentFlags { revision: Int? = none, good: List<Interval> = [], bad: List<Interval> = [] }
 
 // A null is refused, or a terminal that had lost its revision would overwrite flags unawares.
-pub Flagging is Json {
-  seen as "revision"
-  null_is_none = false
-}
+pub SentFlags is Json { null_is_none = false }
 
-// What's said of one or more subsystems, by name.
-pub type Revision = Map<Text, Flagging>
+pub type SentBySubsystem = Map<Text, SentFlags>
 
-spec fn Flagging.applied_to(self, before: Mark, block: Int) -> Mark {
+spec fn SentFlags.applied_to(self, before: Mark, block: Int) -> Mark {
   if covers(@bad, block) { :bad } else if covers(@good, block) { :good } else { before }
 }
 
@@ -139,34 +136,36 @@ fn check_on_crew(crews: Set<Text>, subsystem: Text) {
   }
 }
 
-fn check_seen(seen: Int, current: Int) {
-  if seen != current {
+fn check_revision(given: Int, current: Int) {
+  if given != current {
     fail error.conflict("The flags have changed. Look at them again.", code: "revised")
   }
 }
 
-fn Run.check_up_to_date(self, revision: Revision) {
-  claim succeeds == every subsystem, flagging in revision {
-    flagging.seen is none or flagging.seen == @sheet(subsystem).revision
+fn Run.check_up_to_date(self, request: SentBySubsystem) {
+  claim succeeds == every subsystem, sent in request {
+    sent.revision is none or sent.revision == @sheet(subsystem).revision
   }
 
-  for subsystem, flagging in revision {
-    if flagging.seen is some(seen) { check_seen(seen, @sheets.get(subsystem)?.revision else 0) }
+  for subsystem, sent in request {
+    if sent.revision is some(revision) {
+      check_revision(revision, @sheets.get(subsystem)?.revision else 0)
+    }
   }
 }
 
-fn Sheet.revise(edit self, flagging: Flagging) {
-  require every stretch in flagging.good { 1 <= stretch.first <= stretch.last }
-  require every stretch in flagging.bad { 1 <= stretch.first <= stretch.last }
+fn Sheet.revise(edit self, sent: SentFlags) {
+  require every stretch in sent.good { 1 <= stretch.first <= stretch.last }
+  require every stretch in sent.bad { 1 <= stretch.first <= stretch.last }
   claim every block: Int {
-    @marks.at(block) == flagging.applied_to((old @marks).at(block), block)
+    @marks.at(block) == sent.applied_to((old @marks).at(block), block)
   }
 
   claim counts_change(old self, self)
 
   var marks = copy @marks
-  marks.set(flagging.good, :good)
-  marks.set(flagging.bad, :bad)
+  marks.set(sent.good, :good)
+  marks.set(sent.bad, :bad)
   if marks != @marks {
     @marks = marks
     @revision += 1
@@ -174,18 +173,18 @@ fn Sheet.revise(edit self, flagging: Flagging) {
 }
 
 // Applies all of `revision`, or none of it, for someone who is on the crews of these subsystems.
-pub fn Run.revise(edit self, crews: Set<Text>, revision: Revision) {
+pub fn Run.revise(edit self, crews: Set<Text>, request: SentBySubsystem) {
   claim succeeds
-    == ((old @blocks) is not none and every subsystem, flagging in revision {
+    == ((old @blocks) is not none and every subsystem, sent in request {
       crews.has(subsystem)
-        and are_within(flagging.good, (old self).block_count())
-        and are_within(flagging.bad, (old self).block_count())
-        and (flagging.seen is none or flagging.seen == (old self).sheet(subsystem).revision)
+        and are_within(sent.good, (old self).block_count())
+        and are_within(sent.bad, (old self).block_count())
+        and (sent.revision is none or sent.revision == (old self).sheet(subsystem).revision)
     })
 
   // Someone who says what they saw never overwrites a change that was made since.
-  claim every subsystem, flagging in revision {
-    if flagging.seen is some(seen) and seen < (old self).sheet(subsystem).revision {
+  claim every subsystem, sent in request {
+    if sent.revision is some(revision) and revision < (old self).sheet(subsystem).revision {
       @sheets.get(subsystem) == (old @sheets).get(subsystem)
     }
   }
@@ -193,13 +192,13 @@ pub fn Run.revise(edit self, crews: Set<Text>, revision: Revision) {
   claim if fails { identical(self, old self) }
   claim @blocks == old @blocks
   claim every subsystem: Text {
-    revision.has(subsystem) or @sheets.get(subsystem) == (old @sheets).get(subsystem)
+    request.has(subsystem) or @sheets.get(subsystem) == (old @sheets).get(subsystem)
   }
 
   claim if succeeds {
-    every subsystem, flagging in revision {
+    every subsystem, sent in request {
       every block: Int {
-        @mark(subsystem, block) == flagging.applied_to((old self).mark(subsystem, block), block)
+        @mark(subsystem, block) == sent.applied_to((old self).mark(subsystem, block), block)
       }
     }
   }
@@ -209,21 +208,21 @@ pub fn Run.revise(edit self, crews: Set<Text>, revision: Revision) {
   }
 
   if @blocks is none { fail error.not_found() }
-  for subsystem, flagging in revision {
+  for subsystem, sent in request {
     check_on_crew(crews, subsystem)
-    check_within(flagging.good, @block_count())
-    check_within(flagging.bad, @block_count())
+    check_within(sent.good, @block_count())
+    check_within(sent.bad, @block_count())
   }
 
   // Any subsystem's other refusal comes first, since looking again wouldn't mend it.
-  @check_up_to_date(revision)
+  @check_up_to_date(request)
 
-  for subsystem, flagging in revision {
+  for subsystem, sent in request {
     invariant every name: Text {
-      (revision.has(name) and not _rest.has(name)) or @sheets.get(name) == (old @sheets).get(name)
+      (request.has(name) and not _rest.has(name)) or @sheets.get(name) == (old @sheets).get(name)
     }
 
-    invariant every name, done in revision {
+    invariant every name, done in request {
       _rest.has(name) or every block: Int {
         @mark(name, block) == done.applied_to((old self).mark(name, block), block)
       }
@@ -231,7 +230,7 @@ pub fn Run.revise(edit self, crews: Set<Text>, revision: Revision) {
 
     invariant every name: Text { counts_change((old self).sheet(name), @sheet(name)) }
 
-    @sheets.get_or_insert(subsystem, Sheet {}).revise(flagging)
+    @sheets.get_or_insert(subsystem, Sheet {}).revise(sent)
   }
 }
 
@@ -270,14 +269,14 @@ pub fn Sheet.unsigned(self) -> Marks {
   }
 }
 
-// Signs off a subsystem's unsigned flags, and returns them. `seen` is the revision that the signer
+// Signs off a subsystem's unsigned flags, and returns them. `revision` is the one that the signer
 // looked at, so that nobody signs for a flag that was changed behind their back.
-pub fn Run.sign_off(edit self, crews: Set<Text>, subsystem: Text, seen: Int) -> Marks {
+pub fn Run.sign_off(edit self, crews: Set<Text>, subsystem: Text, revision: Int) -> Marks {
   claim succeeds
     == (crews.has(subsystem)
       and (old @blocks) is not none
       and (old @sheets).get(subsystem) is some(sheet)
-      and sheet.revision == seen
+      and sheet.revision == revision
       and sheet.marks != sheet.signed)
   claim if succeeds and (old @sheets).get(subsystem) is some(sheet) {
     result == sheet.unsigned() and @sheets.get(subsystem) == Sheet { ..sheet, signed: sheet.marks }
@@ -297,7 +296,7 @@ pub fn Run.sign_off(edit self, crews: Set<Text>, subsystem: Text, seen: Int) -> 
   if @blocks is none { fail error.not_found() }
   check_on_crew(crews, subsystem)
   edit sheet = @sheets.get(subsystem) else fail nothing_to_sign()
-  check_seen(seen, sheet.revision)
+  check_revision(revision, sheet.revision)
   if sheet.marks == sheet.signed { fail nothing_to_sign() }
   newly_signed = sheet.unsigned()
   sheet.signed = sheet.marks

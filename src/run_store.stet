@@ -11,7 +11,7 @@ import server/tables as sql_tables
 import ./access { Shifter }
 import ./luminosity { Delivered }
 import ./marks { Marks }
-import ./run { Revision, Run, RunNumber, counts_change }
+import ./run { SentBySubsystem, Run, RunNumber, counts_change }
 
 pub type Runs {}
 Runs is sql_tables.Shared { name = "run" }
@@ -42,8 +42,8 @@ pub fn record(edit tx: Tx, _: Staff<Text>, number: RunNumber, delivered: Deliver
   amend(edit tx, number, Set(), (run, _) => run.record(delivered))
 }
 
-pub fn revise(edit tx: Tx, shifter: Shifter, number: RunNumber, revision: Revision) {
-  amend(edit tx, number, shifter.crews, (run, crews) => run.revise(crews, revision))
+pub fn revise(edit tx: Tx, shifter: Shifter, number: RunNumber, request: SentBySubsystem) {
+  amend(edit tx, number, shifter.crews, (run, crews) => run.revise(crews, request))
 }
 
 // Makes any change to a run but a sign-off.
@@ -99,7 +99,7 @@ pub fn sign_off(
   signer: Shifter,
   number: RunNumber,
   subsystem: Text,
-  seen: Int,
+  revision: Int,
 ) -> SignOff {
   // Flags become signed together with one record, which has those flags and names the signer.
   claim if succeeds { update.calls.size == 1 and add_record.calls.size == 1 }
@@ -107,7 +107,7 @@ pub fn sign_off(
   claim before add_record(_, record) {
     record.run_number == number
       and record.subsystem == subsystem
-      and record.revision == seen
+      and record.revision == revision
       and record.signer_id == signer.id
       and record.signer_name == signer.name
       and any update<Marks>(_, updated, _, _) returned signed {
@@ -117,17 +117,17 @@ pub fn sign_off(
 
   // Those flags are the ones that `Run.sign_off` signed, for this subsystem and revision.
   claim before add_record(_, record) {
-    any Run.sign_off(_, _, asked, revision) returned signed {
-      asked == subsystem and revision == seen and record.marks == signed
+    any Run.sign_off(_, _, asked, given) returned signed {
+      asked == subsystem and given == revision and record.marks == signed
     }
   }
 
   marks =
-    update(edit tx, number, signer.crews, (run, crews) => run.sign_off(crews, subsystem, seen))
+    update(edit tx, number, signer.crews, (run, crews) => run.sign_off(crews, subsystem, revision))
   add_record(edit tx, NewSignOff {
     run_number: number,
     subsystem,
-    revision: seen,
+    revision,
     marks,
     signer_id: signer.id,
     signer_name: signer.name,

@@ -15,7 +15,7 @@ BLOCKS = 10_000
 def check_largest_run(admin, ann):
     call("PUT", "/runs/1", {"blocks": [999_999.999999] * BLOCKS}, admin)
     whole_run = {"first": 1, "last": BLOCKS}
-    with timed("every subsystem in one revision"):
+    with timed("every subsystem in one request"):
         call("PATCH", "/runs/1/flags", {"flags": {s: {"good": [whole_run]} for s in SUBSYSTEMS}}, ann)
     with timed("a body full of whole-run intervals"):
         call("PATCH", "/runs/1/flags", {"flags": {"part-0": {"good": [whole_run] * 35_000}}}, ann)
@@ -94,10 +94,10 @@ def check_racing_crews(admin, ann):
     call("PUT", "/runs/200", {"blocks": [1] * 200}, admin)
 
     def mark(block):
-        revision = {name: {"good": single_blocks([block])} for name in SUBSYSTEMS[:2]}
-        call("PATCH", "/runs/200/flags", {"flags": revision}, ann, port=PORTS[block % 2])
+        flags = {name: {"good": single_blocks([block])} for name in SUBSYSTEMS[:2]}
+        call("PATCH", "/runs/200/flags", {"flags": flags}, ann, port=PORTS[block % 2])
 
-    with timed("200 revisions of one run from 20 terminals"), ThreadPoolExecutor(20) as pool:
+    with timed("200 requests for one run from 20 terminals"), ThreadPoolExecutor(20) as pool:
         list(pool.map(mark, range(1, 201)))
     found = call("GET", "/good-runs?subsystems=part-0,part-1&first_run=200", token=ann)
     assert found["runs"][0]["intervals"] == [{"first": 1, "last": 200, "luminosity": 200}]
@@ -108,8 +108,8 @@ def check_stale_terminals(admin, ann):
     call("PUT", "/runs/199", {"blocks": [1] * BLOCKS}, admin)
 
     def mark(seen, block):
-        revision = {name: {"revision": seen, "bad": single_blocks([block])} for name in SUBSYSTEMS}
-        return call("PATCH", "/runs/199/flags", {"flags": revision}, ann, [204, 409], PORTS[block % 2])
+        flags = {name: {"revision": seen, "bad": single_blocks([block])} for name in SUBSYSTEMS}
+        return call("PATCH", "/runs/199/flags", {"flags": flags}, ann, [204, 409], PORTS[block % 2])
 
     saved = []
     with timed("five rounds of six stale terminals"), ThreadPoolExecutor(6) as pool:
@@ -140,10 +140,10 @@ def check_racing_shortenings(admin, ann):
     """One copy shortens a run as the other saves a subsystem's first flag, in the block that goes."""
     with ThreadPoolExecutor(2) as pool:
         for number in range(300, 350):
-            path, revision = f"/runs/{number}", {"flags": {"part-0": {"good": single_blocks([2])}}}
+            path, body = f"/runs/{number}", {"flags": {"part-0": {"good": single_blocks([2])}}}
             call("PUT", path, {"blocks": [1, 1]}, admin)
             shortened = pool.submit(call, "PUT", path, {"blocks": [1]}, admin, [204, 409])
-            flagged = pool.submit(call, "PATCH", path + "/flags", revision, ann, [204, 400], PORTS[1])
+            flagged = pool.submit(call, "PATCH", path + "/flags", body, ann, [204, 400], PORTS[1])
             outcome = (
                 [request.result() == "" for request in [shortened, flagged]],
                 call("GET", path, token=ann)["blocks"],
