@@ -172,7 +172,7 @@ fn Sheet.revise(edit self, sent: SentFlags) {
   }
 }
 
-// Applies all of `revision`, or none of it, for someone who is on the crews of these subsystems.
+// Applies all of `request`, or none of it, for someone who is on the crews of these subsystems.
 pub fn Run.revise(edit self, crews: Set<Text>, request: SentBySubsystem) {
   claim succeeds
     == ((old @blocks) is not none and every subsystem, sent in request {

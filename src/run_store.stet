@@ -193,20 +193,20 @@ fn keep_rules<T: Owned>(
     }
   }
 
-  // If a sheet's flags change, its revision goes up. So a signer's revision stands for what they
-  // saw.
-  claim every subsystem, before in (old run).sheets {
-    if succeeds {
-      run.sheets.get(subsystem) is some(after)
-        and (after.revision > before.revision
-          or (after.revision == before.revision and after.marks == before.marks))
-    }
-  }
-
-  // That includes its first flags, and a change that leaves the flags alone keeps the revision.
+  // The revision goes up when a subsystem's flags are first set or change, and only then. So a
+  // signer's revision stands for what they saw.
   claim every subsystem: Text {
     if succeeds {
       counts_change((old run).sheet(subsystem), run.sheet(subsystem))
+    }
+  }
+
+  // That compares blocks, and this compares what's stored. A sheet is never removed, even if it's
+  // empty, and its marks don't gain or lose blanks at their end while its revision stays.
+  claim every subsystem, before in (old run).sheets {
+    if succeeds {
+      run.sheets.get(subsystem) is some(after)
+        and (after.revision != before.revision or after.marks == before.marks)
     }
   }
 
