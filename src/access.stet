@@ -5,12 +5,19 @@ import json { Json }
 import sql
 import server/db { Tx }
 import server/http { SignedIn, Staff }
+import server/members
 import server/members_sql
 import server/row
 import server/tables
 import server/verbs
 
 // ## Callers
+
+// A sign-in outlasts a shift and its handover, but not a terminal that's been left for a day.
+// Each job of an analyst's batch may sign in by itself, so an account can have a great many.
+pub const account_settings: members_sql.Accounts = members_sql.Accounts {
+  options: members.Options { lifetime: 24h, idle_timeout: 24h, max_sessions_per_member: 10_000 },
+}
 
 // The library knows a role by its rank, and lets staff manage only those of a lower one.
 pub table Role | rank: Int {

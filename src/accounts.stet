@@ -12,8 +12,7 @@ import server/members_sql
 import server/owned
 import server/password_reset
 import server/verbs { Verbs }
-import ./access { Role }
-import ./database { accounts }
+import ./access { Role, account_settings }
 import ./invitations
 
 pub fn add_routes(edit router: http.Router<Text>) {
@@ -39,26 +38,26 @@ pub fn add_routes(edit router: http.Router<Text>) {
 data Joining is Json { code: Text, password: Password }
 
 fn join(_: Anyone<NoLimit>, request: Request, joining: Joining) -> Response {
-  password_reset.finish(request, joining.code, joining.password, accounts, (tx, member) => {
+  password_reset.finish(request, joining.code, joining.password, account_settings, (tx, member) => {
     invitations.check_open(edit tx, member.id)
     respond_with_account(edit tx, member)
   })
 }
 
 fn log_in(_: Anyone<NoLimit>, request: Request) -> Response {
-  members.log_in(request, members.login_in(request, "name"), accounts, respond_with_account)
+  members.log_in(request, members.login_in(request, "name"), account_settings, respond_with_account)
 }
 
 data PasswordChange is Json { old_password: Password, password: Password }
 
 fn change_password(caller: SignedIn<Text>, request: Request, change: PasswordChange) -> Response {
   members.new_password(
-    request, caller, change.old_password, change.password, accounts, respond_with_account,
+    request, caller, change.old_password, change.password, account_settings, respond_with_account,
   )
 }
 
 fn log_out(caller: SignedIn<Text>, request: Request) -> Response {
-  members.log_out(request, caller, accounts)
+  members.log_out(request, caller, account_settings)
 }
 
 data Account is Json { id: Text, name: Text, role: Role, has_joined: Bool, is_disabled: Bool }
@@ -83,8 +82,13 @@ data Invitation is Json { name: Text }
 
 fn invite(staff: Staff<Text>, edit tx: Tx, invitation: Invitation) -> Response {
   code = auth.new_token()
-  member =
-    password_reset.invite_by_hand(edit tx, invitation.name, code, members.as_staff(staff), accounts)
+  member = password_reset.invite_by_hand(
+    edit tx,
+    invitation.name,
+    code,
+    members.as_staff(staff),
+    account_settings,
+  )
   invitations.record(edit tx, staff, member.id)
   http.json(201, json.encode(account_of(member))).with_token("code", code)
 }
@@ -119,7 +123,7 @@ fn set_role(staff: Staff<Text>, edit tx: Tx, change: RoleChange) {
   }
 
   RoleChange { id, role, has_joined } = change
-  members.set_role(edit tx, id, role.rank, members.as_staff(staff), accounts)
+  members.set_role(edit tx, id, role.rank, members.as_staff(staff), account_settings)
 
   // Whoever holds the invitation's code could take the account, and no route removes an admin. The
   // library's own refusals come first, and this one rolls its change back.
@@ -134,10 +138,10 @@ fn set_role(staff: Staff<Text>, edit tx: Tx, change: RoleChange) {
 
 // An account is never removed, because its sign-offs name it.
 fn disable(staff: Staff<Text>, edit tx: Tx, id: Str) {
-  members.disable(edit tx, id, members.as_staff(staff), accounts)
+  members.disable(edit tx, id, members.as_staff(staff), account_settings)
   invitations.end_all_from(edit tx, access.invitations_for_staff(staff), id)
 }
 
 fn enable(staff: Staff<Text>, edit tx: Tx, id: Str) {
-  members.enable(edit tx, id, members.as_staff(staff), accounts)
+  members.enable(edit tx, id, members.as_staff(staff), account_settings)
 }

@@ -5,12 +5,11 @@ import settings
 import server/db { Tx }
 import server/members
 import server/members_sql
-import ./access { Role }
-import ./database { accounts }
+import ./access { Role, account_settings }
 import ./invitations
 
 pub fn add_from_settings() {
-  members.add_admin_from_env("ADMIN_NAME", "ADMIN_PASSWORD", accounts, Role.admin.rank)
+  members.add_admin_from_env("ADMIN_NAME", "ADMIN_PASSWORD", account_settings, Role.admin.rank)
 }
 
 // Removes each admin who's listed in REMOVE_ADMINS, or nobody if an item isn't an account's id.
@@ -39,7 +38,7 @@ fn find_account(id: Str) -> members.Member {
 fn remove(edit tx: Tx, id: Str) {
   claim before members.set_role(_, _, rank, _, _) { rank == Role.member.rank }
 
-  members.set_role(edit tx, id, Role.member.rank, members.allowed_by_app(), accounts)
-  members.disable(edit tx, id, members.allowed_by_app(), accounts)
+  members.set_role(edit tx, id, Role.member.rank, members.allowed_by_app(), account_settings)
+  members.disable(edit tx, id, members.allowed_by_app(), account_settings)
   invitations.end_all_from(edit tx, access.invitations_at_startup(), id)
 }

@@ -1,26 +1,12 @@
-// The tables, and how accounts are kept in them.
+// The tables, and the migrations that make them.
 
-import tasks
 import server/db
 import server/db_group
 import server/db_rules
 import server/idempotency_sql
 import server/jobs_sql
-import server/members
 import server/members_sql
 import server/session_sql
-
-// A sign-in outlasts a shift and its handover, but not a terminal that's been left for a day.
-// Each job of an analyst's batch may sign in by itself, so an account can have a great many.
-pub const accounts: members_sql.Accounts = members_sql.Accounts {
-  options: members.Options { lifetime: 24h, idle_timeout: 24h, max_sessions_per_member: 10_000 },
-}
-
-// A database that hangs counts as lost too, so this waits far less than a request would.
-pub fn is_reachable() -> Bool {
-  _ = tasks.limit_waits(2s, () => db.one<Int>("select 1")) catch _ { return false }
-  true
-}
 
 pub type Migrations {}
 

@@ -19,6 +19,7 @@ import ./admins
 import ./database
 import ./flags
 import ./handover
+import ./health
 import ./invitations
 import ./lists
 import ./open_flags
@@ -77,7 +78,7 @@ fn add_routes(edit router: http.Router<Text>) {
   open_flags.add_routes(edit router)
   publishing.add_routes(edit router)
   releases.add_routes(edit router)
-  router.health("/healthz", database.is_reachable)
+  health.add_routes(edit router)
 }
 
 fn main() {
@@ -104,7 +105,7 @@ fn main() {
         host,
         port,
         http_config,
-        request => members_sql.identify_caller(request, database.accounts),
+        request => members_sql.identify_caller(request, access.account_settings),
         http.json_errors,
         add_routes,
       )
