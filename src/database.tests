@@ -8,13 +8,17 @@ import ./main
 
 with scenarios
 
-// These end with "create_release".
-const steps_before = 23
+// The steps of the version that brought releases, which took the rows that these tests store.
+fn steps_through_releases() -> List<db.Step> {
+  last = Migrations.steps.find_where(step => step.statement() == create_release.statement())
+    else panic("that's one of the steps")
+  Migrations.steps[..last + 1]
+}
 
 fn with_upgrade(rows: Sql, scene: fn()) {
   test_db.run(
     main.main,
-    Migrations.steps[..steps_before],
+    steps_through_releases(),
     settings: ["ADMIN_NAME=admin", "ADMIN_PASSWORD=admin's password"],
     inserts: [
       "insert into subsystem values ('calo'); insert into run values (53, '[1,2,4]')",
