@@ -13,6 +13,9 @@ data StoredMarks is Row { run_number: Int, subsystem: Text, marks: Marks }
 // Some runs, and their flags in any order.
 data Batch { runs: List<StoredRun>, sheets: List<StoredMarks> }
 
+// A list, with the subsystems and runs that it was built for.
+pub data ScopedList { scope: Scope, list: GoodRunList }
+
 // Few enough that the largest runs can be worked out without holding up other requests.
 const runs_per_batch = 16
 

@@ -3,8 +3,7 @@
 import server/db { Tx }
 import server/http { SignedIn }
 import server/verbs { Verbs }
-import ./batch { build_list }
-import ./good_runs { GoodRunList }
+import ./batch { ScopedList, build_list }
 import ./list_view { ListView, csv_of, lines_for }
 import ./study { Study, check_study_query }
 import ./turns { in_turn, list_limits }
@@ -18,14 +17,14 @@ pub fn add_routes(edit router: http.Router<Text>) {
 
 fn find_list(request: http.Request, study: Study) -> ListView {
   claim if succeeds {
-    any build_in_turn(asked) returned (required, list) {
-      asked == study and result.subsystems == required and result.shows(list)
+    any build_in_turn(asked) returned built {
+      asked == study and result.subsystems == built.scope.subsystems and result.shows(built.list)
     }
   }
 
   check_study_query(request)
-  (required, list) = build_in_turn(study)
-  ListView.of(required, list)
+  built = build_in_turn(study)
+  ListView.of(built.scope.subsystems, built.list)
 }
 
 fn show(_: SignedIn<Text>, request: http.Request, study: Study) -> ListView {
@@ -44,8 +43,7 @@ fn download(_: SignedIn<Text>, request: http.Request, study: Study) -> http.Resp
   find_list(request, study).as_file("good-runs.csv")
 }
 
-// Returns the subsystems that the study requires, and its list.
-fn build_in_turn(study: Study) -> (List<Text>, GoodRunList) {
+fn build_in_turn(study: Study) -> ScopedList {
   // All of a list is read in one snapshot, so it shows the database at one moment.
   claim db.snapshot.calls.size <= 1
   claim never uses db.Db except [db.snapshot, Tx.all]
@@ -53,13 +51,13 @@ fn build_in_turn(study: Study) -> (List<Text>, GoodRunList) {
 
   claim if succeeds {
     any build_list(_, scope) returned list {
-      result.0 == scope.subsystems and identical(result.1, list)
+      result.scope == scope and identical(result.list, list)
     }
   }
 
   in_turn(() => db.snapshot(tx => {
     scope = study.scope(edit tx)
     list = build_list(edit tx, scope)
-    (scope.subsystems, list)
+    ScopedList { scope, list }
   }))
 }

@@ -5,12 +5,12 @@ import json { Json }
 import tasks
 import server/db { Tx }
 import server/http { Call, Created, Staff }
+import server/marks { ChangeBy }
 import server/repeats
 import server/verbs
-import ./batch { build_list }
-import ./good_runs { GoodRunList }
+import ./batch { ScopedList, build_list }
 import ./open_flags
-import ./release_store { Draft }
+import ./release_store { Draft, Release }
 import ./releases { ReleaseView }
 import ./run { RunNumber }
 import ./study { Scope, scope_of }
@@ -41,7 +41,7 @@ pub fn publish_in_turn(call: Call<Staff<Text>>) -> http.Response {
   claim db.snapshot.calls.size <= 1
   claim before Draft.of(name, scope, list) {
     any list_to_publish(_, new) returned found {
-      name == new.name and scope == found.0 and identical(list, found.1)
+      name == new.name and scope == found.scope and identical(list, found.list)
     }
   }
 
@@ -52,34 +52,40 @@ pub fn publish_in_turn(call: Call<Staff<Text>>) -> http.Response {
   key = repeats.key_sent(call, asks_first: true)
   new = call.inputs<Inputs>().new
   in_turn(() => {
-    (scope, list) = db.snapshot(tx => list_to_publish(edit tx, new))
-    draft = call.request.compute(() => Draft.of(new.name, scope, list))
-    save_once(call, key, draft)
+    found = db.snapshot(tx => list_to_publish(edit tx, new))
+    draft = call.request.compute(() => Draft.of(new.name, found.scope, found.list))
+    save_once(call, key, (publisher, tx) => release_store.add(edit tx, publisher, draft))
   }) catch e {
     // The library only does this by itself for a route that reads.
     if tasks.cancel_reason() == :timed_out { fail error.new(504, "Publishing ran out of time.") }
     if e.status >= 500 { fail e }
-    refuse_unless_repeated(call, key, e)
+
+    // A retry finds its own name taken, and has to get the first reply in place of the refusal.
+    save_once(call, key, (_, _) => fail e)
   }
 }
 
-fn list_to_publish(edit tx: Tx, new: NewRelease) -> (Scope, GoodRunList) {
+fn list_to_publish(edit tx: Tx, new: NewRelease) -> ScopedList {
   // It's the list that was asked for, and `tx` showed no open flag in those runs and subsystems.
   claim if succeeds {
-    result.0.first_run == new.first_run
-      and result.0.last_run == new.last_run
-      and every name: Text { result.0.subsystems.has(name) == new.subsystems.has(name) }
+    result.scope.first_run == new.first_run
+      and result.scope.last_run == new.last_run
+      and every name: Text {
+        result.scope.subsystems.has(name) == new.subsystems.has(name)
+      }
   }
 
   claim if succeeds {
-    any open_flags.has_any(_, scope) returned false { scope == result.0 }
+    any open_flags.has_any(_, scope) returned false { scope == result.scope }
   }
 
   claim if succeeds {
-    any build_list(_, scope) returned list { scope == result.0 and identical(list, result.1) }
+    any build_list(_, scope) returned list {
+      scope == result.scope and identical(list, result.list)
+    }
   }
 
-  claim if succeeds { not result.1.runs.is_empty() }
+  claim if succeeds { not result.list.runs.is_empty() }
 
   scope = scope_of(edit tx, new.subsystems, new.first_run, new.last_run)
   if release_store.find(edit tx, new.name) is not none { fail release_store.taken() }
@@ -92,28 +98,20 @@ fn list_to_publish(edit tx: Tx, new: NewRelease) -> (Scope, GoodRunList) {
     fail error.conflict("That list has no block.", code: "empty_list")
   }
 
-  (scope, list)
+  ScopedList { scope, list }
 }
 
-fn save_once(call: Call<Staff<Text>>, key: repeats.Key?, draft: Draft) -> http.Response {
-  verbs.change_once<http.Router<Text>, Staff<Text>, Inputs, Created<ReleaseView>, error.Error>(
-    call,
-    key,
-    :optional,
-    (publisher, tx) => Created(releases.view_of(release_store.add(edit tx, publisher, draft))),
-  )
-}
-
-// A retry finds its own name taken, and has to get the first reply instead.
-fn refuse_unless_repeated(
+// Calls `save` in a transaction, and replies with its release. If a request with this key has been
+// saved already, it gives that one's reply, and doesn't call `save`.
+fn save_once(
   call: Call<Staff<Text>>,
   key: repeats.Key?,
-  refusal: error.Error,
+  save: ChangeBy<Staff<Text>, Tx, Release>,
 ) -> http.Response {
   verbs.change_once<http.Router<Text>, Staff<Text>, Inputs, Created<ReleaseView>, error.Error>(
     call,
     key,
     :optional,
-    (_, _) => fail refusal,
+    (publisher, tx) => Created(releases.view_of(save(publisher, edit tx))),
   )
 }
