@@ -50,6 +50,9 @@ pub Shifter is verbs.Caller<Text> {
   }
 }
 
+// Someone as they're shown on a crew, a sign-off or a release.
+pub data Person is Json, sql.Row { id: Text, name: Text }
+
 pub fn name_of(edit tx: Tx, caller_id: Str) -> Text {
   row.required(
     tx.one<Text>("select person.name from {member_names()} person where person.id = {caller_id}")

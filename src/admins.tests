@@ -6,7 +6,7 @@ import server/scenarios {
   becomes_true, anonymous,
 }
 import ./helpers {
-  Person, add_coordinator, add_shifter, add_subsystem, set_role, signed_in, try_invite, try_join,
+  User, add_coordinator, add_shifter, add_subsystem, set_role, signed_in, try_invite, try_join,
   try_login, try_set_role, with_server,
 }
 import ./other_program
@@ -15,7 +15,7 @@ with scenarios
 
 // Eve is an admin on the tracking crew, and has signed blocks 1 and 2 of run 7 as good. She has
 // invited "spare" and kept its code, and an earlier version let her make it an admin.
-data Lab { admin: Person, eve: Person, spare_id: Text, spare_code: Text }
+data Lab { admin: User, eve: User, spare_id: Text, spare_code: Text }
 
 fn with_lab(scene: fn(Lab)) {
   with_server(() => {
@@ -32,7 +32,7 @@ fn with_lab(scene: fn(Lab)) {
     expect other_program.execute("update st_member set role = 2 where name = 'spare'") == 1
 
     scene(Lab {
-      admin: Person { id: login.text_at("id"), client: admin },
+      admin: User { id: login.text_at("id"), client: admin },
       eve,
       spare_id: spare.text_at("id"),
       spare_code: spare.text_at("code"),
@@ -78,7 +78,7 @@ test "enabling a removed admin gives back no role, sign-in or code, and outlasts
     expect lab.eve.client.get("/runs").status() == 401
     expect try_join(lab.spare_code, "eve's way back").status() == 403
 
-    eve = Person { id: lab.eve.id, client: signed_in("eve") }
+    eve = User { id: lab.eve.id, client: signed_in("eve") }
     expect eve.client.put("/runs/7", `{"blocks":[9,9,9]}`).status() == 403
     expect eve.mark(7, "tracking", "good", [(3, 3)]).status() == 204
 
@@ -228,7 +228,7 @@ test "copies that start together with the same setting all serve" {
 type Escape = invite | log_in | change_password
 
 // Tries one way to keep a foothold again and again, and returns the replies before the refusal.
-fn Escape.repeat_until_refused(self, eve: Person) -> List<Reply> {
+fn Escape.repeat_until_refused(self, eve: User) -> List<Reply> {
   var replies = List<Reply>(), client = copy eve.client
   loop {
     reply = match self {

@@ -7,7 +7,7 @@ import server/http { Created, SignedIn }
 import server/owned
 import server/row_ids
 import server/verbs { Verbs }
-import ./access { Shifter }
+import ./access { Person, Shifter }
 import ./run { RunNumber, Sheet, FlagsView }
 import ./run_store { SignOff }
 import ./subsystems
@@ -40,15 +40,13 @@ fn list_unsigned(
   Page { items, next: page.next }
 }
 
-data Signer is Json { id: Text, name: Text }
-
 data SignOffView is Json {
   id: Int,
   run: Int,
   subsystem: Text,
   revision: Int,
   flags: FlagsView,
-  signed_by: Signer,
+  signed_by: Person,
   signed_at: Moment,
 }
 
@@ -68,7 +66,7 @@ fn view_of(stored: SignOff) -> SignOffView {
     subsystem: stored.subsystem,
     revision: stored.revision,
     flags: FlagsView.of(stored.marks),
-    signed_by: Signer { id: stored.signer_id, name: stored.signer_name },
+    signed_by: Person { id: stored.signer_id, name: stored.signer_name },
     signed_at: stored.signed_at,
   }
 }

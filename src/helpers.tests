@@ -22,11 +22,12 @@ pub fn signed_in(name: Str) -> TestClient {
   as_user(name).with_login(try_login(name, "{name}'s password"))
 }
 
-pub data Person { id: Text, client: TestClient }
+// An account, and a client that's signed in to it.
+pub data User { id: Text, client: TestClient }
 
 // Returns the same person, whose requests now have this idempotency key.
-pub fn Person.with_key(self, key: Str) -> Person {
-  Person { id: @id, client: @client.with_header("idempotency-key", key) }
+pub fn User.with_key(self, key: Str) -> User {
+  User { id: @id, client: @client.with_header("idempotency-key", key) }
 }
 
 pub fn try_invite(admin: TestClient, name: Str) -> Reply {
@@ -38,9 +39,9 @@ pub fn try_join(code: Str, password: Str) -> Reply {
 }
 
 // Returns a new member, who is signed in.
-pub fn add_member(admin: TestClient, name: Str) -> Person {
+pub fn add_member(admin: TestClient, name: Str) -> User {
   id = try_join(try_invite(admin, name).text_at("code"), "{name}'s password").text_at("id")
-  Person { id, client: signed_in(name) }
+  User { id, client: signed_in(name) }
 }
 
 pub fn try_set_role(staff: TestClient, id: Str, role: Str) -> Reply {
@@ -52,7 +53,7 @@ pub fn set_role(admin: TestClient, id: Str, role: Str) {
 }
 
 // Returns a new coordinator, who is signed in.
-pub fn add_coordinator(admin: TestClient, name: Str) -> Person {
+pub fn add_coordinator(admin: TestClient, name: Str) -> User {
   person = add_member(admin, name)
   set_role(admin, person.id, "coordinator")
   person
@@ -67,7 +68,7 @@ pub fn add_to_crew(admin: TestClient, id: Str, subsystem: Str) {
 }
 
 // Returns a new member of these subsystems' crews, who is signed in.
-pub fn add_shifter(admin: TestClient, name: Str, subsystems: [Str]) -> Person {
+pub fn add_shifter(admin: TestClient, name: Str, subsystems: [Str]) -> User {
   shifter = add_member(admin, name)
   for subsystem in subsystems { add_to_crew(admin, shifter.id, subsystem) }
   shifter
@@ -78,7 +79,7 @@ pub fn stretches(pairs: [(Int, Int)]) -> Text {
   json.encode(pairs.map(((first, last)) => Interval { first, last }))
 }
 
-pub fn Person.mark(
+pub fn User.mark(
   self,
   run: Int,
   subsystem: Str,
@@ -92,13 +93,13 @@ pub fn Person.mark(
   @client.patch("/runs/{run}/flags", body.finish())
 }
 
-pub fn Person.sign_off(self, run: Int, subsystem: Str, revision: Int) -> Reply {
+pub fn User.sign_off(self, run: Int, subsystem: Str, revision: Int) -> Reply {
   body = json.object().put("subsystem", subsystem).put("revision", revision)
   @client.post("/runs/{run}/sign-offs", body.finish())
 }
 
 // Signs the subsystem's flags as they now are.
-pub fn Person.sign_latest(self, run: Int, subsystem: Str) {
+pub fn User.sign_latest(self, run: Int, subsystem: Str) {
   revision = @client.get("/runs/{run}/flags/{subsystem}").int_at("revision")
   expect @sign_off(run, subsystem, revision).status() == 201
 }

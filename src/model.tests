@@ -2,7 +2,7 @@
 
 import json { Json }
 import server/scenarios { Reply, TestClient }
-import ./helpers { Person, publish, refusal, with_server }
+import ./helpers { User, publish, refusal, with_server }
 import ./other_program
 import ./rooms { ControlRoom, control_room }
 
@@ -175,7 +175,7 @@ fn decimal(millionths: Int) -> Text {
   "{millionths / 1_000_000}.{(millionths % 1_000_000).zero_pad(6)}"
 }
 
-fn ControlRoom.person(self, who: Who) -> Person {
+fn ControlRoom.person(self, who: Who) -> User {
   if who == :ann { @ann } else { @bo }
 }
 

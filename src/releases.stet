@@ -7,7 +7,7 @@ import server/http { SignedIn }
 import server/owned
 import server/row_ids
 import server/verbs { Verbs }
-import ./access
+import ./access { Person }
 import ./batch { build_list }
 import ./changes { Changes }
 import ./list_view { ListView }
@@ -27,15 +27,13 @@ pub fn add_routes(edit router: http.Router<Text>) {
   })
 }
 
-pub data Publisher is Json { id: Text, name: Text }
-
 pub data ReleaseView is Json {
   name: Text,
   subsystems: List<Text>,
   first_run: Int,
   last_run: Int,
   luminosity: Luminosity,
-  published_by: Publisher,
+  published_by: Person,
   published_at: Moment,
 }
 
@@ -53,7 +51,7 @@ pub fn view_of(release: Release) -> ReleaseView {
     first_run: release.first_run,
     last_run: release.last_run,
     luminosity: release.luminosity,
-    published_by: Publisher { id: release.publisher_id, name: release.publisher_name },
+    published_by: Person { id: release.publisher_id, name: release.publisher_name },
     published_at: release.published_at,
   }
 }

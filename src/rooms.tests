@@ -2,11 +2,11 @@
 
 import error
 import server/scenarios { TestClient, set_peer }
-import ./helpers { Person, add_shifter, add_subsystem, publish, signed_in, stretches, with_server }
+import ./helpers { User, add_shifter, add_subsystem, publish, signed_in, stretches, with_server }
 import ./other_program
 
 // Ann is on the crew of tracking, and Bo on those of tracking and calo. Muon has no crew.
-pub data ControlRoom { admin: TestClient, ann: Person, bo: Person }
+pub data ControlRoom { admin: TestClient, ann: User, bo: User }
 
 // Run 7 has these blocks, and no flags. By default each delivered twice as much as the last, so a
 // total tells which blocks are in it.

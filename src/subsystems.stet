@@ -7,7 +7,7 @@ import server/db { Tx }
 import server/http { Created, SignedIn, Staff }
 import server/row_ids
 import server/verbs { Verbs }
-import ./access
+import ./access { Person }
 
 const max_subsystems = 100
 
@@ -33,7 +33,6 @@ pub fn check_exists(edit tx: Tx, subsystem: Name) {
   if not names(edit tx).has(subsystem) { fail error.not_found() }
 }
 
-data Person is Json, Row { id: Text, name: Text }
 data Seat is Row { subsystem: Text, person: Person }
 data Subsystem is Json { name: Text, crew: List<Person> }
 data Listing is Json { items: List<Subsystem> }
