@@ -53,7 +53,7 @@ import server/session_sql
 pub type Migrations {}
 
 // At startup the server runs any of these that it hasn't run before. To change a table, add a step
-// at the end, and never edit one that has run.
+// at the end, and bring the account above up to date. Never edit a step that has run.
 pub Migrations is db.Schema {
   steps = [
     db.app_id("7a91684ab1517f02"),

@@ -6,9 +6,9 @@ import sql
 import server/scenarios
 import server/test_db
 import ./helpers { add_shifter, refusal, signed_in, stretches, with_server }
+import ./main
 import ./other_program
 import ./rooms { ControlRoom, control_room }
-import ./main
 import ./run { FlagsView }
 
 with scenarios
